@@ -1,0 +1,54 @@
+// Mail addresses, in the one spelling that the rest of the program compares.
+
+// These two limits are SMTP's (RFC 5321).
+const max_local_bytes = 64
+const max_address_bytes = 254
+
+const local_symbols = ascii_set("!#$%&'*+-/=?^_`\{|}~")
+
+// An address never has a capital letter, so two that differ only in case are equal.
+pub type Address = distinct Text where has_no_capitals(it)
+pub type Domain = distinct Text where has_no_capitals(it)
+
+fn has_no_capitals(text: Str) -> Bool { text.bytes.all(byte => byte is not 'A'..='Z') }
+
+fn is_domain(text: Str) -> Bool {
+  text.split('.').all(label => {
+    label != ""
+      and not label.starts_with("-")
+      and not label.ends_with("-")
+      and label.bytes.all(byte => byte.is_letter() or byte.is_digit() or byte == '-')
+  })
+}
+
+// Whether this can stand before the @. A leading # would make a line of a mail table a comment.
+pub fn is_local_part(text: Str) -> Bool {
+  if text.size > max_local_bytes or text.starts_with("#") { return false }
+  text.split('.').all(word => {
+    word != ""
+      and word.bytes.all(byte => byte.is_letter() or byte.is_digit() or local_symbols.has(byte))
+  })
+}
+
+pub fn Domain.read(text: Str) -> Domain? {
+  if is_domain(text) { Domain(text.lower_ascii()) } else { none }
+}
+
+pub fn Address.read(text: Str) -> Address? {
+  claim if result is some(address) { Text(address) == text.lower_ascii() }
+
+  (local, some(domain)) = text.cut('@') else return none
+  if text.size > max_address_bytes or not is_local_part(local) or not is_domain(domain) {
+    return none
+  }
+
+  Address(text.lower_ascii())
+}
+
+pub fn Domain.address(self, local: Str) -> Address? { Address.read("{local}@{self}") }
+
+pub fn Address.local(self) -> Text { Text(self).cut('@').0 }
+
+pub fn Address.domain(self) -> Domain {
+  Domain(Text(self).cut('@').1 else panic("an address has an @"))
+}
