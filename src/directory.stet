@@ -1,0 +1,105 @@
+// Both companies' people, lists and forwards, as they were before the merger.
+import time
+import ./address { Address }
+import ./problems { Problems }
+
+// Any part of the name may be empty.
+pub data Person { given: Text, middle: Text, family: Text, started: time.Date? }
+
+pub fn Person.full_name(self) -> Text {
+  [@given, @middle, @family].filter(name => name != "").join(" ")
+}
+
+// A list and a forward both pass mail on, but only a list gets a new address.
+pub type Role = person(Person) | list(members: List<Address>) | forward(targets: List<Address>)
+
+// `address` is the entry's main address, by which the rest of the program knows it.
+pub data Entry { address: Address, aliases: List<Address> = [], role: Role }
+
+pub fn Entry.addresses(self) -> List<Address> { [@address] + @aliases }
+
+pub fn Entry.targets(self) -> [Address] {
+  match @role {
+    :person(_) => []
+    :list(targets) | :forward(targets) => targets
+  }
+}
+
+pub fn Entry.description(self) -> Text {
+  match @role {
+    :person(person) => "{person.full_name()} <{@address}>"
+    :list(_) => "the list {@address}"
+    :forward(_) => "the forward {@address}"
+  }
+}
+
+pub type Directory {
+  pub readonly entries: Map<Address, Entry> = Map(),   // By main address, in that order.
+  pub readonly owners: Map<Address, Address> = Map(),  // From any old address to its main one.
+}
+  claim every main, entry in @entries { entry.address == main and @owners.get(main) == main }
+  claim every main, entry in @entries {
+    every alias in entry.aliases { @owners.get(alias) == main }
+  }
+  claim every _, main in @owners { @entries.has(main) }
+
+// Fails if two entries have an address in common. The order of the input is forgotten here.
+pub fn Directory.new(entries: [Entry]) -> Directory {
+  claim if succeeds {
+    every entry in entries { result.entries.get(entry.address) == entry }
+  }
+
+  Directory.of_sorted(entries.sorted_by(entry => entry.address))
+}
+
+fn Directory.of_sorted(entries: [Entry]) -> Directory {
+  claim if succeeds {
+    every entry in entries { result.entries.get(entry.address) == entry }
+  }
+
+  var directory = Directory {}, problems = Problems {}
+  for at, entry in entries {
+    invariant if problems.messages.is_empty() {
+      every done in entries[..at] { directory.entries.get(done.address) == done }
+    }
+
+    if entry.addresses().first_where(address => directory.owners.has(address)) is some(used) {
+      other = directory.entries[directory.owners[used]]
+      problems.add("{used} is listed twice: for {other.description()} and {entry.description()}")
+    } else {
+      directory.add(entry)
+    }
+  }
+
+  problems.fail_if_any()
+  directory
+}
+
+fn Directory.add(edit self, entry: Entry) {
+  proved require every address in entry.addresses() { not @owners.has(address) }
+  claim @entries.get(entry.address) == entry
+  claim every main, other in old @entries { @entries.get(main) == other }
+
+  addresses = entry.addresses()
+  for at, address in addresses {
+    invariant every key: Address {
+      @owners.get(key)
+        == if addresses[..at].has(key) { entry.address } else { (old @owners).get(key) }
+    }
+
+    @owners[address] = entry.address
+  }
+
+  @entries[entry.address] = entry
+}
+
+// The same entries in another order are refused too, or give the very same directory.
+pub proof fn order_is_forgotten(first: [Entry], second: [Entry]) {
+  require is_permutation(first, second)
+  claim identical(some(Directory(first)) catch _ { none }, some(Directory(second)) catch _ { none })
+}
+
+// Finds an entry by its main address or by an alias.
+pub fn Directory.find(self, address: Address) -> read Entry? {
+  @entries.get(try @owners.get(address))
+}

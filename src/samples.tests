@@ -1,0 +1,35 @@
+// Short ways to write the inputs of tests.
+import time
+import ./address { Address }
+import ./directory { Entry, Person }
+
+pub fn at(text: Str) -> Address { Address.read(text) else panic("a test's address is valid") }
+
+pub fn addresses(text: Str) -> List<Address> { text.words().map(word => at(word)) }
+
+// `own` is the main address and then any aliases. `name` has one to three words.
+pub fn person(own: Str, name: Str, started: Str = "") -> Entry {
+  words = name.words().list()
+  Entry {
+    address: addresses(own)[0],
+    aliases: addresses(own)[1..],
+    role: :person(Person {
+      given: words[0],
+      middle: if words.size == 3 { words[1] } else { "" },
+      family: if words.size > 1 { words[words.size - 1] } else { "" },
+      started: time.Date.read(started),
+    }),
+  }
+}
+
+pub fn list(own: Str, members: Str) -> Entry {
+  Entry {
+    address: addresses(own)[0],
+    aliases: addresses(own)[1..],
+    role: :list(addresses(members)),
+  }
+}
+
+pub fn forward(own: Str, targets: Str) -> Entry {
+  Entry { address: at(own), role: :forward(addresses(targets)) }
+}
