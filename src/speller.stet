@@ -1,0 +1,94 @@
+// Spells a name with the characters that a new address may have.
+import unicode
+import ./problems { Problems }
+
+const separators = ascii_set("._-")
+
+// The keys are in the form that `normalize` gives.
+pub type Speller { substitutions: Map<Text, Text>, longest_key: Size }
+
+pub data UnknownLetter { letter: Char }
+
+// Whether the text has only the characters that a new address may have.
+pub fn is_plain(text: Str) -> Bool {
+  text.bytes.all(byte => byte is 'a'..='z' | '0'..='9' or separators.has(byte))
+}
+
+fn normalize(text: Str) -> Text { unicode.nfc(unicode.lower(text)) }
+
+pub fn Speller.new(written: Map<Text, Text>, edit problems: Problems) -> Speller {
+  var speller = Speller { substitutions: Map(), longest_key: 0 }
+  for from, to in written {
+    (key, value) = (normalize(from), to.lower_ascii())
+    if key == "" {
+      problems.add("a substitution has nothing to replace")
+    } else if not is_plain(value) {
+      problems.add("the substitution for \"{from}\" may only have a to z, 0 to 9, and . _ -")
+    } else if speller.substitutions.get(key) is some(other) and other != value {
+      problems.add("\"{key}\" has two substitutions: \"{other}\" and \"{value}\"")
+    } else {
+      speller.longest_key = max(speller.longest_key, key.size)
+      speller.substitutions[key] = value
+    }
+  }
+
+  speller
+}
+
+// The longest substitution that `text` starts with: the bytes that it covers, and its spelling.
+fn Speller.substitution_at(self, text: Str) -> (Size, Text)? {
+  for size in reverse 1..=@longest_key {
+    key = text.slice(0, size) else continue
+    if @substitutions.get(key) is some(spelling) { return (size, spelling) }
+  }
+
+  none
+}
+
+// Accents, spaces and punctuation. Unicode counts the apostrophes ʻ and ʼ as letters.
+fn is_silent(letter: Char) -> Bool {
+  letter is ' '..='~' | '\u{300}'..='\u{36f}' | 'ʻ' | 'ʼ' | '´'
+    or unicode.category(letter).label.starts_with("P")
+}
+
+// How a letter with no substitution is spelled. One such as ß or 李 is never guessed or dropped.
+fn default_spelling(letter: Char) -> Text {
+  var spelling = ""
+  for piece in unicode.nfd("{letter}").chars {
+    if is_plain("{piece}") {
+      spelling.push_char(piece)
+    } else if unicode.category(piece) is :dash_punctuation {
+      spelling.push('-')
+    } else if not is_silent(piece) {
+      fail UnknownLetter { letter }
+    }
+  }
+
+  spelling
+}
+
+// Keeps a separator only if it's the first of a run that has letters or digits on both sides.
+fn tidy(text: Str) -> Text {
+  var tidied = "", follows_separator = false
+  for byte in text.trim_chars(separators).bytes {
+    if not (follows_separator and separators.has(byte)) { tidied.push_char(Char(byte)) }
+    follows_separator = separators.has(byte)
+  }
+
+  tidied
+}
+
+// A substitution's result is never substituted again, so their order doesn't matter.
+pub fn Speller.spell(self, name: Str) -> Text {
+  text = normalize(name)
+  var spelled = "", done = 0
+  for (at, letter) in unicode.char_indices(text) {
+    if at < done { continue }
+    (size, spelling) =
+      @substitution_at(text[at..]) else (letter.utf8_size(), default_spelling(letter))
+    spelled.add(spelling)
+    done = at + size
+  }
+
+  tidy(spelled)
+}

@@ -1,0 +1,50 @@
+fn spell(name: Str, substitutions: List<(Text, Text)> = []) -> Text {
+  var problems = Problems {}
+  speller = Speller(Map.of_pairs(substitutions), edit problems)
+  problems.fail_if_any()
+  speller.spell(name)
+}
+
+test "accents, spaces and punctuation are dropped, but for what an address may have" {
+  expect spell("José") == "jose"
+  expect spell("Nguyễn") == "nguyen"
+  expect spell("İpek") == "ipek"
+  expect spell("O’Brien–St. John") == "obrien-st.john"
+  expect spell("Keʻala") == "keala"
+}
+
+test "a substitution applies in any case, and however its accent was typed" {
+  expect spell(each("Müller", "MÜLLER", "Mu\u{308}ller"), [(each("ü", "U\u{308}"), "Ue")])
+    == "mueller"
+}
+
+test "the longest substitution wins, and results aren't substituted again" {
+  expect spell("abca", [("a", "b"), ("ab", "c"), ("b", "x"), ("c", "a")]) == "cab"
+}
+
+test "separators never repeat, begin or end a name" {
+  expect spell("van - der Berg ", [(" ", ".")]) == "van.der.berg"
+  expect spell("-") == ""
+}
+
+test "a letter with no known spelling is an error" {
+  expect spell("Weiß") fails UnknownLetter { letter: 'ß' }
+  expect spell("李") fails UnknownLetter { letter: '李' }
+  expect spell("M\u{fffd}ller") fails UnknownLetter { letter: '\u{fffd}' }
+  expect spell("李", [("李", "li")]) == "li"
+}
+
+test "unusable substitutions are refused" {
+  expect spell("", [("", "a"), ("x", "@"), ("ü", "ue"), ("Ü", "u")]) fails Problems {
+    messages: [
+      "a substitution has nothing to replace",
+      `the substitution for "x" may only have a to z, 0 to 9, and . _ -`,
+      `"ü" has two substitutions: "ue" and "u"`,
+    ],
+  }
+}
+
+test "any name is spelled plainly or refused" (name: Text) {
+  spelled = spell(name) catch UnknownLetter(_) { return }
+  expect is_plain(spelled)
+}
