@@ -1,4 +1,5 @@
 // Mail addresses, in the one spelling that the rest of the program compares.
+import ./problems { Problems }
 
 // These two limits are SMTP's (RFC 5321).
 const max_local_bytes = 64
@@ -43,6 +44,12 @@ pub fn Address.read(text: Str) -> Address? {
   }
 
   Address(text.lower_ascii())
+}
+
+pub fn read_or_report(text: Str, edit problems: Problems) -> Address? {
+  address = Address.read(text)
+  if address is none { problems.add("\"{text}\" isn't a mail address") }
+  address
 }
 
 pub fn Domain.address(self, local: Str) -> Address? { Address.read("{local}@{self}") }

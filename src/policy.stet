@@ -1,0 +1,109 @@
+// The naming policy, and the JSON file that it's read from.
+import json { Json }
+import ./address { Address, Domain }
+import ./pattern { Pattern, Subject }
+import ./problems { Problems }
+import ./speller { Speller }
+
+data PolicyFile {
+  domain: Text,
+  companies: Map<Text, List<Text>>,
+  substitutions: Map<Text, Text> = Map(),
+  reserved: List<Text> = [],
+  person_patterns: List<Text>,
+  list_patterns: List<Text> = [`{list}`, `{list}-{company}`, `{list}-{company}{n}`],
+  mergers: Map<Text, List<Text>> = Map(),
+}
+
+PolicyFile is Json
+
+pub data Policy {
+  domain: Domain,
+  companies: Map<Domain, Text>,  // From each old domain to its company's name.
+  speller: Speller,
+  reserved: Set<Address>,
+  person_patterns: List<Pattern>,
+  list_patterns: List<Pattern>,
+  mergers: Map<Address, List<Address>>,  // From a new address to the old lists that it combines.
+}
+
+fn read_companies(written: Map<Text, List<Text>>, edit problems: Problems) -> Map<Domain, Text> {
+  var companies = Map<Domain, Text>()
+  for name, domains in written {
+    for text in domains {
+      domain = Domain.read(text) else {
+        problems.add("\"{text}\" isn't a domain")
+        continue
+      }
+
+      if companies.has(domain) { problems.add("the domain {domain} is listed twice") }
+      companies[domain] = name
+    }
+  }
+
+  companies
+}
+
+fn read_reserved(words: [Text], domain: Domain, edit problems: Problems) -> Set<Address> {
+  var reserved = Set<Address>()
+  for word in words {
+    match domain.address(word) {
+      some(address) => reserved.add(address)
+      none => problems.add("the reserved word \"{word}\" can't stand before an @")
+    }
+  }
+
+  reserved
+}
+
+fn read_patterns(sources: [Text], subject: Subject, edit problems: Problems) -> List<Pattern> {
+  if sources.is_empty() { problems.add("{subject}_patterns is empty") }
+  var patterns = List<Pattern>()
+  for source in sources {
+    patterns.push(Pattern.read(source, subject)) catch e {
+      problems.add("the pattern \"{source}\" {e.reason}")
+    }
+  }
+
+  patterns
+}
+
+fn read_mergers(
+  written: Map<Text, List<Text>>,
+  domain: Domain,
+  edit problems: Problems,
+) -> Map<Address, List<Address>> {
+  var mergers = Map<Address, List<Address>>()
+  for name, lists in written {
+    merged = domain.address(name) else {
+      problems.add("the merger's name \"{name}\" can't stand before an @")
+      continue
+    }
+
+    if mergers.has(merged) { problems.add("two mergers are named {merged}") }
+    if lists.is_empty() { problems.add("the merger {merged} has no lists") }
+    mergers[merged] = lists.filter_map(text => address.read_or_report(text, edit problems))
+  }
+
+  mergers
+}
+
+pub fn Policy.read(text: Str) -> Policy {
+  file = json.decode_strict<PolicyFile>(text) catch e { fail Problems { messages: ["{e}"] } }
+  domain = Domain.read(file.domain)
+    else fail Problems { messages: ["\"{file.domain}\" isn't a domain"] }
+
+  var problems = Problems {}
+  policy = Policy {
+    domain,
+    companies: read_companies(file.companies, edit problems),
+    speller: Speller(file.substitutions, edit problems),
+    reserved: read_reserved(file.reserved, domain, edit problems),
+    person_patterns: read_patterns(file.person_patterns, :person, edit problems),
+    list_patterns: read_patterns(file.list_patterns, :list, edit problems),
+    mergers: read_mergers(file.mergers, domain, edit problems),
+  }
+
+  problems.fail_if_any()
+  policy
+}
