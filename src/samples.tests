@@ -1,7 +1,9 @@
 // Short ways to write the inputs of tests.
+import json
 import time
 import ./address { Address }
 import ./directory { Entry, Person }
+import ./policy { Policy }
 
 pub fn at(text: Str) -> Address { Address.read(text) else panic("a test's address is valid") }
 
@@ -32,4 +34,15 @@ pub fn list(own: Str, members: Str) -> Entry {
 
 pub fn forward(own: Str, targets: Str) -> Entry {
   Entry { address: at(own), role: :forward(addresses(targets)) }
+}
+
+// A policy for the companies Ash, at the domain a, and Birch, at b. `more` is further JSON members.
+pub fn policy_with(patterns: Str, domain: Str = "new", more: Str = "") -> Policy {
+  var members: List<Text> = [
+    `"companies": {"Ash": ["a"], "Birch": ["b"]}`,
+    "\"domain\": {json.quote(domain)}",
+    "\"person_patterns\": [{patterns.words().map(word => json.quote(word)).join(",")}]",
+  ]
+  if more != "" { members.push(more) }
+  Policy.read("\{{members.join(",")}}")
 }

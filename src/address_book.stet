@@ -1,0 +1,77 @@
+// Who holds each address, old or new. Every new address is given out here, so the rules about them
+// hold however the addresses are chosen.
+import ./address { Address }
+import ./directory { Directory }
+import ./mergers { Mergers }
+import ./policy { Policy }
+import ./problems { Problems }
+
+// An entry of the directory, by its main address, or merged lists, by their merger's address.
+pub type Holder = entry(Address) | merger(Address)
+
+// Why an address can't be given to someone.
+pub type Obstacle = reserved | taken | old_address_of(Holder)
+
+pub type AddressBook {
+  pub readonly directory: Directory,
+  pub readonly policy: Policy,
+  pub readonly mergers: Mergers,
+  pub readonly new_addresses: Map<Holder, Address> = Map(),
+  pub readonly new_holders: Map<Address, Holder> = Map(),
+}
+  claim mergers.are_declared(@mergers, @policy.mergers, @directory)
+  claim every holder, address in @new_addresses { @new_holders.get(address) == holder }
+
+  // A reserved word is never given out.
+  claim every address, _ in @new_holders { not @policy.reserved.has(address) }
+
+  // No new address is anyone else's old one.
+  claim every address, holder in @new_holders {
+    if @directory.owners.get(address) is some(main) { holder_of(@mergers, main) == holder }
+  }
+
+pub proof fn new_addresses_are_unique(book: AddressBook, first: Holder, second: Holder) {
+  require book.new_addresses.has(first), book.new_addresses.has(second), first != second
+  claim Text(book.new_addresses[first]).lower_ascii()
+    != Text(book.new_addresses[second]).lower_ascii()
+}
+
+pub fn holder_of(merged: Mergers, main: Address) -> Holder {
+  if merged.get(main) is some(merger) { :merger(merger) } else { :entry(main) }
+}
+
+pub fn AddressBook.new(
+  take directory: Directory,
+  take policy: Policy,
+  edit problems: Problems,
+) -> AddressBook {
+  claim identical(result.directory, old directory) and identical(result.policy, old policy)
+
+  merged = mergers.resolve(policy.mergers, directory, edit problems)
+  AddressBook { directory, policy, mergers: merged }
+}
+
+fn AddressBook.old_holder(self, address: Address) -> Holder? {
+  holder_of(@mergers, try @directory.owners.get(address))
+}
+
+pub fn AddressBook.holder(self, address: Address) -> Holder? {
+  if @new_holders.get(address) is some(holder) { holder } else { @old_holder(address) }
+}
+
+fn AddressBook.obstacle(self, holder: Holder, address: Address) -> Obstacle? {
+  if @policy.reserved.has(address) { return :reserved }
+  if @old_holder(address) is some(other) and other != holder { return :old_address_of(other) }
+  if @new_holders.has(address) { :taken } else { none }
+}
+
+// Gives the address out, or else returns why it can't be.
+pub fn AddressBook.give(edit self, holder: Holder, address: Address) -> Obstacle? {
+  require not @new_addresses.has(holder)
+  claim if result is none { @new_addresses.get(holder) == address }
+
+  if @obstacle(holder, address) is some(obstacle) { return obstacle }
+  @new_addresses[holder] = address
+  @new_holders[address] = holder
+  none
+}
