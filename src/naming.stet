@@ -1,0 +1,139 @@
+// Chooses the new addresses, and settles collisions.
+import ./address { Address }
+import ./address_book { AddressBook, Holder, Obstacle }
+import ./directory { Entry }
+import ./pattern { NamePart, Pattern }
+import ./policy { Policy }
+import ./problems { Problems }
+
+// The second Ann Lee is ann.lee2.
+const first_number = 2
+
+// The first address that a pattern offered someone who couldn't have it, and why not.
+pub data Collision { wanted: Address, obstacle: Obstacle }
+
+data Applicant { holder: Holder, name: Map<NamePart, Text> }
+
+// How far a series such as ann.lee2, ann.lee3 has been used, so that it's only searched once.
+// `kept` has the first address that was passed over for being each holder's old one.
+data Series { next: Int = first_number, kept: Map<Holder, Address> = Map() }
+
+// Earlier start dates come first, and unknown ones last. The old address breaks a tie.
+fn people_by_seniority(book: AddressBook) -> List<Entry> {
+  book.directory.entries.values().filter(entry => entry.role is :person(_)).sorted_by(entry => {
+    if entry.role is :person(person) and person.started is some(date) {
+      (false, Int(date.day_number()), entry.address)
+    } else {
+      (true, 0, entry.address)
+    }
+  })
+}
+
+// These are in the order of their old addresses, as the directory is.
+fn unmerged_lists(book: AddressBook) -> List<Entry> {
+  book.directory.entries.values()
+    .filter(entry => entry.role is :list(_) and not book.mergers.has(entry.address))
+}
+
+fn written_part(entry: Entry, wanted: NamePart, policy: Policy) -> Text? {
+  match (wanted, entry.role) {
+    (:given, :person(person)) => person.given
+    (:middle, :person(person)) => person.middle
+    (:family, :person(person)) => person.family
+    (:list, _) => entry.address.local()
+    (:company, _) => policy.companies.get(entry.address.domain())
+    else => none
+  }
+}
+
+// Only the parts that some pattern uses have to be spelled.
+fn Applicant.new(
+  entry: Entry,
+  patterns: [Pattern],
+  policy: Policy,
+  edit problems: Problems,
+) -> Applicant {
+  var name = Map<NamePart, Text>()
+  for wanted in NamePart.all {
+    if not patterns.any(pattern => pattern.needs(wanted)) { continue }
+    written = written_part(entry, wanted, policy) else continue
+    name[wanted] = policy.speller.spell(written) catch e {
+      problems.add("the policy needs a substitution for \"{e.letter}\", to spell \"{written}\"")
+      continue
+    }
+  }
+
+  Applicant { holder: :entry(entry.address), name }
+}
+
+// Gives the holder the lowest number that it may have, unless the address would be too long.
+fn Series.give_lowest(edit self, edit book: AddressBook, holder: Holder, before: Str, after: Str) {
+  if @kept.get(holder) is some(own) and book.give(holder, own) is none { return }
+  loop {
+    address = book.policy.domain.address("{before}{@next}{after}") else return
+    @next += 1
+    obstacle = book.give(holder, address) else return
+    if obstacle is :old_address_of(owner) { _ = @kept.get_or_insert(owner, address) }
+  }
+}
+
+// Everyone tries a pattern before anyone tries the next, so that a fallback never takes another
+// applicant's first choice.
+fn give_by_patterns(
+  edit book: AddressBook,
+  applicants: [Applicant],
+  patterns: [Pattern],
+  edit collisions: Map<Holder, Collision>,
+) {
+  var series = Map<(Text, Text), Series>()
+  for pattern in patterns {
+    for applicant in applicants {
+      if book.new_addresses.has(applicant.holder) { continue }
+      match pattern.fill(applicant.name) else continue {
+        :exact(local) => {
+          wanted = book.policy.domain.address(local) else continue
+          if book.give(applicant.holder, wanted) is some(obstacle) {
+            _ = collisions.get_or_insert(applicant.holder, Collision { wanted, obstacle })
+          }
+        }
+        :numbered(before, after) => {
+          edit numbers = series.get_or_insert((before, after), Series {})
+          numbers.give_lowest(edit book, applicant.holder, before, after)
+        }
+      }
+    }
+  }
+}
+
+pub fn Collision.explanation(self) -> Text {
+  match @obstacle {
+    :reserved => "{@wanted} is reserved"
+    :taken => "{@wanted} went to another person or list"
+    :old_address_of(_) => "{@wanted} is the old address of another person, list or forward"
+  }
+}
+
+// Serves the mergers, which the policy names outright, then the people, and then the other lists.
+// Whoever no pattern suits is left without an address.
+pub fn give_out_addresses(
+  edit book: AddressBook,
+  edit problems: Problems,
+) -> Map<Holder, Collision> {
+  policy = book.policy
+  for wanted, _ in policy.mergers {
+    if book.give(:merger(wanted), wanted) is some(obstacle) {
+      problems.add("a merger needs another name: {Collision { wanted, obstacle }.explanation()}")
+    }
+  }
+
+  var collisions = Map<Holder, Collision>()
+  for (entries, patterns) in [
+    (people_by_seniority(book), policy.person_patterns),
+    (unmerged_lists(book), policy.list_patterns),
+  ] {
+    applicants = entries.map(entry => Applicant(entry, patterns, policy, edit problems))
+    give_by_patterns(edit book, applicants, patterns, edit collisions)
+  }
+
+  collisions
+}
