@@ -8,7 +8,7 @@ const max_address_bytes = 254
 const local_symbols = ascii_set("!#$%&'*+-/=?^_`\{|}~")
 
 // An address never has a capital letter, so two that differ only in case are equal.
-pub type Address = distinct Text where has_no_capitals(it)
+pub type Address = distinct Text where has_no_capitals(it) and it.has('@')
 pub type Domain = distinct Text where has_no_capitals(it)
 
 fn has_no_capitals(text: Str) -> Bool { text.bytes.all(byte => byte is not 'A'..='Z') }

@@ -1,0 +1,77 @@
+// The finished assignment, in which every person and every list has a new address.
+import ./address { Address }
+import ./address_book { AddressBook, Holder, holder_of }
+import ./directory { Directory, Entry }
+import ./naming { Collision }
+import ./policy { Policy }
+import ./problems { Problems }
+
+pub type Plan { pub readonly book: AddressBook, pub readonly collisions: Map<Holder, Collision> }
+  claim every main, entry in @book.directory.entries {
+    entry.role is :forward(_) or @book.new_addresses.has(holder_of(@book.mergers, main))
+  }
+
+// An unknown target in one of the companies' domains is refused. Its address could be given out,
+// and whoever got it would join a list that nobody had put them on.
+fn check_domains(directory: Directory, policy: Policy, edit problems: Problems) {
+  for address, _ in directory.owners {
+    if not policy.companies.has(address.domain()) {
+      problems.add("{address} is in a domain that the policy's companies don't have")
+    }
+  }
+
+  for _, entry in directory.entries {
+    for target in entry.targets() {
+      if directory.owners.has(target) { continue }
+      if policy.companies.has(target.domain()) or target.domain() == policy.domain {
+        problems.add("{entry.description()} goes to {target}, which is in neither directory")
+      }
+    }
+  }
+}
+
+pub fn Plan.new(entries: [Entry], take policy: Policy) -> Plan {
+  // Nobody is left out.
+  claim if succeeds {
+    every entry in entries { result.book.directory.entries.get(entry.address) == entry }
+  }
+
+  Plan.for_directory(Directory(entries), policy)
+}
+
+// The same entries in another order give the very same plan.
+pub proof fn input_order_decides_nothing(first: [Entry], second: [Entry], policy: Policy) {
+  require is_permutation(first, second)
+  claim if Plan(first, policy) returns one and Plan(second, policy) returns other {
+    identical(one, other)
+  }
+
+  directory.order_is_forgotten(first, second)
+}
+
+fn Plan.for_directory(take directory: Directory, take policy: Policy) -> Plan {
+  claim if succeeds {
+    identical(result.book.directory, old directory) and identical(result.book.policy, old policy)
+  }
+
+  var problems = Problems {}
+  check_domains(directory, policy, edit problems)
+  var book = AddressBook(directory, policy, edit problems)
+  collisions = naming.give_out_addresses(edit book, edit problems)
+  problems.fail_if_any()
+
+  for main, entry in book.directory.entries {
+    if entry.role is not :forward(_) and not book.new_addresses.has(holder_of(book.mergers, main)) {
+      problems.add("no pattern gives {entry.description()} a free address")
+    }
+  }
+
+  problems.fail_if_any()
+  Plan { book, collisions }
+}
+
+// The new address of a person or a list, by its main old one. Forwards and outsiders have none.
+pub fn Plan.new_address(self, main: Address) -> Address? {
+  if not @book.directory.entries.has(main) { return none }
+  @book.new_addresses.get(holder_of(@book.mergers, main))
+}
