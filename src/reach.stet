@@ -70,5 +70,10 @@ pub fn recipients(directory: Directory, main: Address) -> Set<Address> {
       == (visited(directory, main).has(address) and is_recipient(directory, address))
   }
 
+  // A person's mail reached nobody else.
+  claim if is_recipient(directory, main) {
+    every address: Address { result.has(address) == (address == main) }
+  }
+
   visited(directory, main).filter(address => is_recipient(directory, address))
 }

@@ -1,0 +1,134 @@
+// Where mail to each old and new address goes after the merger.
+import ./address { Address }
+import ./address_book { Holder, holder_of }
+import ./directory { Entry }
+import ./plan { Plan }
+import ./reach
+
+// The main addresses of the entries that a holder stands for.
+fn sources(plan: Plan, holder: Holder) -> List<Address> {
+  claim every main: Address {
+    result.has(main) == match holder {
+      :entry(own) => main == own
+      :merger(name) => plan.book.mergers.get(main) == name
+    }
+  }
+
+  match holder {
+    :entry(main) => [main]
+    :merger(name) => plan.book.mergers.filter((_, merger) => merger == name).keys()
+  }
+}
+
+// Whom a holder's mail goes to, by their old addresses. Each list is flattened before it's merged,
+// so a merger adds nobody to the lists and forwards that lead to it.
+pub fn audience(plan: Plan, holder: Holder) -> Set<Address> {
+  claim every address: Address {
+    result.has(address) == any source in sources(plan, holder) {
+      reach.recipients(plan.book.directory, source).has(address)
+    }
+  }
+
+  claim if holder is :entry(main) and reach.is_recipient(plan.book.directory, main) {
+    every address: Address { result.has(address) == (address == main) }
+  }
+
+  mains = sources(plan, holder)
+  var found = Set<Address>()
+  for at, main in mains {
+    invariant every address: Address {
+      found.has(address)
+        == any source in mains[..at] { reach.recipients(plan.book.directory, source).has(address) }
+    }
+
+    found.add_all(reach.recipients(plan.book.directory, main))
+  }
+
+  found
+}
+
+// Where a recipient's mail is delivered. An outside address stays as it is.
+pub fn mailbox(plan: Plan, recipient: Address) -> Address {
+  plan.new_address(recipient) else recipient
+}
+
+// The mailboxes that mail to an address is delivered to, in order.
+pub fn route(plan: Plan, address: Address) -> List<Address> {
+  // Nobody is reached twice.
+  claim result.all_distinct(each => each)
+  claim if plan.book.holder(address) is some(holder) {
+    every box: Address {
+      result.has(box) == any recipient in audience(plan, holder) { mailbox(plan, recipient) == box }
+    }
+  }
+
+  holder = plan.book.holder(address) else return []
+  mailboxes = audience(plan, holder).keys().map(recipient => mailbox(plan, recipient))
+  sorted_without_repeats(mailboxes)
+}
+
+fn sorted_without_repeats(addresses: [Address]) -> List<Address> {
+  claim result.all_distinct(each => each)
+  claim every address: Address { result.has(address) == addresses.has(address) }
+
+  Set.of(addresses).keys().sorted()
+}
+
+// Whether this is one of the entry's old addresses, or its new one.
+spec fn answers_to(plan: Plan, entry: Entry, address: Address) -> Bool {
+  plan.book.directory.entries.get(entry.address) == entry
+    and (address == entry.address
+      or entry.aliases.has(address)
+      or plan.new_address(entry.address) == address)
+}
+
+// Whether two entries are the same one, or are lists in the same merger.
+spec fn are_combined(plan: Plan, first: Address, second: Address) -> Bool {
+  first == second
+    or (plan.book.mergers.get(first) is some(name) and plan.book.mergers.get(second) == name)
+}
+
+proof fn entry_holds_its_addresses(plan: Plan, entry: Entry, address: Address) {
+  require answers_to(plan, entry, address)
+  claim plan.book.holder(address) == holder_of(plan.book.mergers, entry.address)
+}
+
+pub proof fn personal_mail_reaches_just_that_person(plan: Plan, person: Entry, address: Address) {
+  require person.role is :person(_), answers_to(plan, person, address)
+  claim plan.new_address(person.address) is some(own) and route(plan, address) == [own]
+
+  entry_holds_its_addresses(plan, person, address)
+  prove plan.book.holder(address) == :entry(person.address)
+  prove every other: Address {
+    audience(plan, :entry(person.address)).has(other) == (other == person.address)
+  }
+
+  prove every box in route(plan, address) { box == mailbox(plan, person.address) }
+  prove route(plan, address).has(mailbox(plan, person.address))
+}
+
+// This and the next hold for forwards as well as lists.
+pub proof fn no_member_is_lost(plan: Plan, list: Entry, address: Address, source: Address) {
+  require answers_to(plan, list, address), are_combined(plan, list.address, source)
+  claim every member in reach.recipients(plan.book.directory, source) {
+    route(plan, address).has(mailbox(plan, member))
+  }
+
+  entry_holds_its_addresses(plan, list, address)
+  prove sources(plan, holder_of(plan.book.mergers, list.address)).has(source)
+}
+
+// Mail only goes to the audience, which by its own claim is those whom the sources already reached.
+// The only sources are this list and those that are merged with it.
+pub proof fn only_a_merger_adds_members(plan: Plan, list: Entry, address: Address) {
+  require answers_to(plan, list, address)
+
+  spec holder = holder_of(plan.book.mergers, list.address)
+  claim every box in route(plan, address) {
+    any member in audience(plan, holder) { mailbox(plan, member) == box }
+  }
+
+  claim every source in sources(plan, holder) { are_combined(plan, list.address, source) }
+
+  entry_holds_its_addresses(plan, list, address)
+}
