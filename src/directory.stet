@@ -103,3 +103,11 @@ pub proof fn order_is_forgotten(first: [Entry], second: [Entry]) {
 pub fn Directory.find(self, address: Address) -> read Entry? {
   @entries.get(try @owners.get(address))
 }
+
+pub fn Directory.staff(self) -> List<Entry> {
+  @entries.values().filter(entry => entry.role is :person(_))
+}
+
+pub fn Directory.lists(self) -> List<Entry> {
+  @entries.values().filter(entry => entry.role is :list(_))
+}

@@ -20,7 +20,7 @@ data Series { next: Int = first_number, kept: Map<Holder, Address> = Map() }
 
 // Earlier start dates come first, and unknown ones last. The old address breaks a tie.
 fn people_by_seniority(book: AddressBook) -> List<Entry> {
-  book.directory.entries.values().filter(entry => entry.role is :person(_)).sorted_by(entry => {
+  book.directory.staff().sorted_by(entry => {
     if entry.role is :person(person) and person.started is some(date) {
       (false, Int(date.day_number()), entry.address)
     } else {
@@ -31,8 +31,7 @@ fn people_by_seniority(book: AddressBook) -> List<Entry> {
 
 // These are in the order of their old addresses, as the directory is.
 fn unmerged_lists(book: AddressBook) -> List<Entry> {
-  book.directory.entries.values()
-    .filter(entry => entry.role is :list(_) and not book.mergers.has(entry.address))
+  book.directory.lists().filter(entry => not book.mergers.has(entry.address))
 }
 
 fn written_part(entry: Entry, wanted: NamePart, policy: Policy) -> Text? {

@@ -1,0 +1,41 @@
+import ./samples { forward, list, person, policy_with }
+
+fn sample_plan() -> Plan {
+  entries = [
+    person("bek@b", "Bo Ek"),
+    person("ann@a lee@a LEE@a", "Ann Lee"),
+    list("team@b", "lee@a desk@b"),
+    forward("desk@b", "bek@b x@out"),
+    list("idle@b", ""),
+  ]
+  Plan(entries, policy_with(`{given}`, "a"))
+}
+
+test "the alias table has every address that reaches anyone" {
+  expect aliases(sample_plan()).lines()[1..] == [
+    "ann@a\tann@a",
+    "bek@b\tbo@a",
+    "bo@a\tbo@a",
+    "desk@b\tbo@a, x@out",
+    "lee@a\tann@a",
+    "team@a\tann@a, bo@a, x@out",
+    "team@b\tann@a, bo@a, x@out",
+  ]
+}
+
+test "the other tables have each domain, mailbox and changed sender once" {
+  plan = sample_plan()
+  expect domains(plan).lines()[1..] == ["a\tOK", "b\tOK"]
+  expect mailboxes(plan).lines()[1..] == ["ann@a\ta/ann/", "bo@a\ta/bo/"]
+  expect senders(plan).lines()[1..] == ["bek@b\tbo@a", "lee@a\tann@a"]
+}
+
+test "an empty list gets a warning" {
+  expect warnings(sample_plan()) == ["the list idle@b reaches nobody, so its mail will be refused"]
+}
+
+test "a list that's too long for Postfix's default gets a warning" {
+  thousand = List.filled_by(1000, number => "x{number}@out").join(" ")
+  plan = Plan([list("fits@a", thousand), list("all@a", "fits@a y@out")], policy_with("x"))
+  expect warnings(plan) == ["the list all@a needs a virtual_alias_expansion_limit of at least 1001"]
+}
