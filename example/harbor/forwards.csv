@@ -1,0 +1,2 @@
+address,targets
+ceo@harbor.example,sobrien@harbor.example

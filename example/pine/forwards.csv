@@ -1,0 +1,2 @@
+address,targets
+invoices@pine.example,maria.garcia@pine.example books@accountants.example
