@@ -3,6 +3,7 @@ import file_trees
 import system
 import ./plan { Plan }
 import ./postfix
+import ./sheets
 
 // Each file's name and text.
 fn documents(plan: Plan) -> List<(Text, Text)> {
@@ -11,6 +12,8 @@ fn documents(plan: Plan) -> List<(Text, Text)> {
     ("postfix/mailboxes", postfix.mailboxes(plan)),
     ("postfix/virtual", postfix.aliases(plan)),
     ("postfix/sender_canonical", postfix.senders(plan)),
+    ("addresses.csv", sheets.new_addresses(plan)),
+    ("list_reach.csv", sheets.list_reach(plan)),
   ]
 }
 

@@ -1,0 +1,39 @@
+import ./samples { list, person, policy_with }
+
+fn sample_plan() -> Plan {
+  entries = [
+    person("al@a", "Ann Lee"),
+    person("ak@b", "=Ann Kay"),
+    list("sales@a", "al@a x@out"),
+    list("sales@b", "ak@b al@a"),
+    list("idle@b", ""),
+  ]
+  Plan(
+    entries,
+    policy_with(`{given} {given}{n}`, more: `"mergers": {"sales": ["sales@a", "sales@b"]}`),
+  )
+}
+
+fn rows(sheet: Str) -> List<Text> { csv.rows(sheet, ',')[1..].map(row => row.join("|")) }
+
+test "the sheet of addresses explains a collision, and no name can run as a formula" {
+  expect rows(new_addresses(sample_plan())) == [
+    "ak@b|ann@new|person|'=Ann Kay|Birch|",
+    "al@a|ann2@new|person|Ann Lee|Ash|ann@new went to another person or list",
+    "idle@b|idle@new|list||Birch|",
+    "sales@a|sales@new|list||Ash|",
+    "sales@b|sales@new|list||Birch|",
+  ]
+}
+
+test "the sheet of lists shows whom each one gains" {
+  expect rows(list_reach(sample_plan())) == [
+    "idle@b|idle@new||||reaches nobody",
+    "sales@a|sales@new|ann@new|'=Ann Kay|Birch|added by merger",
+    "sales@a|sales@new|ann2@new|Ann Lee|Ash|as before",
+    "sales@a|sales@new|x@out||(outside)|as before",
+    "sales@b|sales@new|ann@new|'=Ann Kay|Birch|as before",
+    "sales@b|sales@new|ann2@new|Ann Lee|Ash|as before",
+    "sales@b|sales@new|x@out||(outside)|added by merger",
+  ]
+}
