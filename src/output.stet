@@ -1,13 +1,14 @@
 // The output folder and what goes in it.
 import file_trees
 import system
+import ./notices
 import ./plan { Plan }
 import ./postfix
 import ./sheets
 
 // Each file's name and text.
-fn documents(plan: Plan) -> List<(Text, Text)> {
-  [
+pub fn documents(plan: Plan) -> List<(Text, Text)> {
+  tables: List<(Text, Text)> = [
     ("postfix/domains", postfix.domains(plan)),
     ("postfix/mailboxes", postfix.mailboxes(plan)),
     ("postfix/virtual", postfix.aliases(plan)),
@@ -15,6 +16,8 @@ fn documents(plan: Plan) -> List<(Text, Text)> {
     ("addresses.csv", sheets.new_addresses(plan)),
     ("list_reach.csv", sheets.list_reach(plan)),
   ]
+  tables + notices.for_everyone(plan)
+    .map(notice => ("notices/{notice.mailbox.local()}.txt", notice.text))
 }
 
 // The folder appears whole or not at all, and never replaces one that has anything in it.

@@ -5,6 +5,9 @@ example=$(dirname "$0")/../example
 
 "$PROGRAM" "$example/harbor" "$example/pine" --policy "$example/policy.json" --out maps
 grep -q '^jsmith@harbor.example.john\.a\.smith@harborpine.example$' maps/postfix/virtual
+grep -q "added by merger" maps/list_reach.csv
+grep -q "^Dear Jürgen Weiß,$" maps/notices/juergen.weiss.txt
+[ "$(ls maps/notices | wc -l)" -eq 7 ]
 
 # The order of the companies changes nothing, and an empty folder may be filled.
 mkdir swapped
