@@ -7,7 +7,7 @@ import ./postfix
 import ./sheets
 
 // Each file's name and text.
-pub fn documents(plan: Plan) -> List<(Text, Text)> {
+fn documents(plan: Plan) -> List<(Text, Text)> {
   tables: List<(Text, Text)> = [
     ("postfix/domains", postfix.domains(plan)),
     ("postfix/mailboxes", postfix.mailboxes(plan)),

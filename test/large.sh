@@ -1,0 +1,31 @@
+#!/bin/sh
+# Runs the built program on 20,000 people who all have the same name. They're in 400 teams, and each
+# company has a list of its teams.
+set -eu
+each_company=${EACH_COMPANY:-10000}
+
+for company in a b; do
+  mkdir $company
+  awk -v n="$each_company" -v c=$company 'BEGIN {
+    staff = c "/staff.csv"; lists = c "/lists.csv"
+    print "address,given,middle,family,started,aliases" > staff
+    print "address,aliases,members" > lists
+    for (i = 0; i < n; i++) {
+      print "p" i "@" c ",Wei,,Wang,," > staff
+      print "team" int(i / 50) "@" c ",,p" i "@" c > lists
+      if (i % 50 == 0) print "all@" c ",,team" i / 50 "@" c > lists
+    }
+  }'
+  echo address,targets > $company/forwards.csv
+done
+
+cat > policy.json <<'END'
+{"domain": "new", "companies": {"A": ["a"], "B": ["b"]}, "mergers": {"all": ["all@a", "all@b"]},
+ "person_patterns": ["{given}.{family}", "{given}.{family}{n}"]}
+END
+
+"$PROGRAM" a b --policy policy.json --out maps 2> warnings
+everyone=$((2 * each_company))
+[ "$(ls maps/notices | wc -l)" -eq $everyone ]
+[ "$(awk '$1 == "all@new" { print NF - 1 }' maps/postfix/virtual)" -eq $everyone ]
+grep -q "virtual_alias_expansion_limit of at least $everyone" warnings
