@@ -20,3 +20,20 @@
 5. A list reaches each of its members, and reaches them once.
 6. A list gains members only by a merger that names it.
 7. A reserved word is never given out.
+
+## Other rules
+- Every address is written in lower case, even an outside one. Addresses are ASCII and unquoted, keep
+  to SMTP's lengths, and don't start with #.
+- An old address belongs to one person, list or forward, in a domain of the policy's companies.
+- A member or a target that's in an old domain or the new one, but in neither directory, is refused.
+- A forward keeps its old address, gets no new one, and can't be merged. It isn't its target's own
+  address, so to let someone keep such an address as their new one, list it as their alias.
+- A list can be in one merger. A merger's name can't be reserved, or be anyone else's old address.
+- A reserved word matches all that stands before the @, in any case.
+- The longest substitution wins, case is ignored, and a result isn't substituted again.
+- A name keeps . _ and - between its letters. Spaces and other punctuation are dropped.
+- A pattern is skipped if the name lacks a part that it uses, or the address would be invalid or too
+  long. If no pattern suits someone, nothing is written.
+- A list or a forward that reaches nobody is left out of the alias table, with a warning. One that
+  reaches more than Postfix's default limit of 1,000 also gets a warning.
+- A run knows nothing of earlier runs, so adding a person may change a namesake's new address.
