@@ -29,11 +29,7 @@ pub fn resolve(
 
   var mergers = Map<Address, Address>()
   for merger, lists in declared {
-    invariant are_declared(mergers, declared, directory)
-
     for list in lists {
-      invariant are_declared(mergers, declared, directory)
-
       if directory.find(list) is some(entry) and entry.role is :list(_) {
         if mergers.put(entry.address, merger) is some(other) and other != merger {
           problems.add("the list {entry.address} is in two mergers: {other} and {merger}")

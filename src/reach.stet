@@ -30,6 +30,8 @@ fn visited(directory: Directory, main: Address) -> Set<Address> {
   }
 
   found = graph.reachable([main], address => next_hops(directory, address))
+
+  // The search found each address from an earlier one, so no closed set can leave it out.
   prove is_trail(directory, main, found.keys())
   prove every other: Set<Address> {
     if other.has(main) and is_closed(directory, other) { other.has_all(found) }
