@@ -31,6 +31,8 @@ fn check_domains(directory: Directory, policy: Policy, edit problems: Problems) 
 }
 
 pub fn Plan.new(entries: [Entry], take policy: Policy) -> Plan {
+  claim if succeeds { identical(result.book.policy, old policy) }
+
   // Nobody is left out.
   claim if succeeds {
     every entry in entries { result.book.directory.entries.get(entry.address) == entry }

@@ -5,12 +5,20 @@ import ./directory { Directory }
 
 // Where mail goes next, by main addresses. A target outside the directory stays as it is.
 fn next_hops(directory: Directory, main: Address) -> List<Address> {
+  claim match directory.entries.get(main)?.role {
+    some(:list(targets)) | some(:forward(targets)) =>
+      result == targets.map(target => directory.find(target)?.address else target)
+    else => result.is_empty()
+  }
+
   entry = directory.entries.get(main) else return []
   entry.targets().map(target => directory.owners.get(target) else target)
 }
 
 // Whether mail stops here, at a person or outside both companies.
 pub fn is_recipient(directory: Directory, main: Address) -> Bool {
+  claim result == (directory.entries.get(main)?.role is not some(:list(_) | :forward(_)))
+
   entry = directory.entries.get(main) else return true
   entry.role is :person(_)
 }

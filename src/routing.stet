@@ -49,6 +49,12 @@ pub fn audience(plan: Plan, holder: Holder) -> Set<Address> {
 
 // Where a recipient's mail is delivered. An outside address stays as it is.
 pub fn mailbox(plan: Plan, recipient: Address) -> Address {
+  claim match plan.book.directory.entries.get(recipient)?.role {
+    some(:person(_)) => plan.book.new_addresses.get(:entry(recipient)) == result
+    none => result == recipient
+    else => true
+  }
+
   plan.new_address(recipient) else recipient
 }
 
