@@ -1,84 +1,18 @@
-// Generates two small companies, takes them from CSV to the alias table, and compares that with a
-// slow model. The model works on plain text, and calls none of the program's code.
-import json
-import ./directory_files { parse }
-import ./plan { Plan }
+// Takes generated companies from their files to the alias table, and compares that with a slow
+// model. The model works on plain text, and calls none of the program's code.
 import ./postfix
-import ./samples { policy_with }
+import ./problems { Problems }
+import ./worlds { World, every_slot, olds }
 
-// The old addresses resemble the new ones, so that they often collide.
-const olds: List<Text> = ["ann2@a", "ann3@a", "ann@a", "ann@b", "bo@a", "bo@b", "x@a", "x@b"]
-
-type Slot = Int where 0 <= it < 8
-type Year = Int where 2001 <= it <= 2003
-type Name = ann | bo
-type MergerName = sales | help
-
-// What an old address is used for. A target whose slot is unused stands for an outside address.
-type Use =
-  | unused
-  | person(Name, Year?)
-  | alias(Slot)
-  | list(List<Slot>, MergerName?)
-  | forward(List<Slot>)
-
-data World { slots: [Use; 8], keeps_domain: Bool, reserves_bo: Bool }
-
-fn World.domain(self) -> Text {
-  if @keeps_domain { "a" } else { "new" }
-}
-
-fn World.owner(self, slot: Int) -> Int? {
-  match @slots[slot] {
-    :unused => none
-    :alias(main) => if @slots[main] is :person(_, _) | :list(_, _) { some(Int(main)) } else { none }
-    else => slot
-  }
-}
-
-fn World.target(self, slot: Int) -> Text {
-  if @owner(slot) is none { "{slot}@out" } else { olds[slot] }
-}
-
-fn World.merger(self, slot: Int) -> MergerName? {
-  if @slots[slot] is :list(_, merger) { merger } else { none }
-}
-
-fn every_slot() -> List<Int> { List.filled_by(8, slot => slot) }
-
-// Runs the program, with the rows of each file in the given order.
-fn World.alias_table(self, order: [Int]) -> List<Text> {
-  var staff = "address,given,middle,family,started,aliases\n"
-  var lists = "address,aliases,members\n", forwards = "address,targets\n"
-  var mergers = Map<Text, List<Text>>()
-  for slot in order {
-    aliases = order
-      .filter(other => other != slot and @owner(other) == slot)
-      .map(other => olds[other])
-      .join(" ")
-    match @slots[slot] {
-      :person(name, year) => {
-        started = year.map(known => "{known}-01-01") else ""
-        staff.add("{olds[slot]},{name.name.upper_ascii()},,,{started},{aliases}\n")
-      }
-      :list(targets, merger) => {
-        lists.add("{olds[slot]},{aliases},\n")
-        for target in targets { lists.add("{olds[slot]},,{@target(target).upper_ascii()}\n") }
-        if merger is some(name) { mergers.get_or_insert(name.name, []).push(olds[slot]) }
-      }
-      :forward(targets) =>
-        forwards.add("{olds[slot]},{targets.map(target => @target(target)).join(";")}\n")
-      :unused | :alias(_) => {}
-    }
-  }
-
-  reserved = if @reserves_bo { `["bo"]` } else { "[]" }
-  more = `"list_patterns": ["{list}", "{list}{n}"], `
-    + "\"reserved\": {reserved}, \"mergers\": {json.encode(mergers)}"
-  policy = policy_with(`{given} {given}.{company} {given}{n}`, @domain(), more)
-  plan = Plan(parse(:staff, staff) + parse(:lists, lists) + parse(:forwards, forwards), policy)
-  text = postfix.aliases(plan)
-  text.lines()[1..].map(line => copy line)
+// Whether a merger's name is reserved, or is an old address of anything but its own lists.
+fn World.is_refused(self) -> Bool {
+  every_slot().any(slot => {
+    merger = @merger(slot) else return false
+    if merger == :bo and @reserves_bo { return true }
+    olds.find("{merger}@{@domain()}") is some(at)
+      and @owner(at) is some(owner)
+      and @merger(owner) != merger
+  })
 }
 
 fn World.new_addresses(self) -> Map<Int, Text> {
@@ -91,7 +25,8 @@ fn World.new_addresses(self) -> Map<Int, Text> {
       local = olds[slot].cut('@').0
       wishes.push((4, 0, slot, [local]))
       wishes.push((5, 0, slot, List.filled_by(20, i => "{local}{i + 2}")))
-    } else if used is :person(name, started) {
+    } else if used is :person(person, started) {
+      name = person.spelled
       year = started.map(known => Int(known)) else 9999
       wishes.push((1, year, slot, ["{name}"]))
       wishes.push(
@@ -159,14 +94,23 @@ fn World.expected_table(self) -> List<Text> {
   lines.keys().sorted()
 }
 
-test "the alias table matches the model, in any order of the rows" (world: World, ranks: [u8; 8]) {
-  expect world.alias_table(every_slot().sorted_by(slot => ranks[slot])) == world.expected_table()
+fn table_lines(text: Str) -> List<Text> { text.lines()[1..].map(line => copy line) }
+
+test "the alias table matches the model, in any order of the input" (world: World, seed: Int) {
+  if world.is_refused() {
+    expect world.plan(seed) fails Problems { .. }
+    return
+  }
+
+  expect table_lines(postfix.aliases(world.plan(seed))) == world.expected_table()
 }
 
 // Postfix looks each result up again, so a mailbox that led anywhere else would leak mail.
 test "no address has two lines, and no mailbox is forwarded further" (world: World) {
+  if world.is_refused() { return }
+  aliases = postfix.aliases(world.plan(0))
   var routes = Map<Text, Text>()
-  for line in world.alias_table(every_slot()) {
+  for line in aliases.lines()[1..] {
     (address, some(route)) = line.cut('\t') else panic("a line has a tab")
     expect routes.put(address, route) is none
   }

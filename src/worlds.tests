@@ -1,0 +1,133 @@
+// Two small generated companies, and the files that describe them to the program.
+import json
+import random { Rng }
+import ./directory_files { parse }
+import ./plan { Plan }
+import ./policy { Policy }
+
+// The old addresses resemble the new ones, so that they often collide.
+pub const olds: List<Text> = ["ann2@a", "ann3@a", "ann@a", "ann@b", "bo@a", "bo@b", "x@a", "x@b"]
+
+pub type Slot = Int where 0 <= it < 8
+pub type Year = Int where 2001 <= it <= 2003
+
+// Änn is only a namesake of Ann if the longer of two substitutions wins.
+pub table Name | written: Str | spelled: Str {
+  ann          | "ANN"        | "ann"
+  bo           | "BO"         | "bo"
+  accented     | "Änn"        | "ann"
+}
+
+// The last may be reserved, someone's old address, or a person's first choice.
+pub type MergerName = sales | help | bo
+
+// What an old address is used for. A target whose slot is unused stands for an outside address.
+pub type Use =
+  | unused
+  | person(Name, Year?)
+  | alias(Slot)
+  | list(List<Slot>, MergerName?)
+  | forward(List<Slot>)
+
+pub data World { slots: [Use; 8], keeps_domain: Bool, reserves_bo: Bool }
+
+pub fn World.domain(self) -> Text {
+  if @keeps_domain { "a" } else { "new" }
+}
+
+pub fn World.owner(self, slot: Int) -> Int? {
+  match @slots[slot] {
+    :unused => none
+    :alias(main) => if @slots[main] is :person(_, _) | :list(_, _) { some(Int(main)) } else { none }
+    else => slot
+  }
+}
+
+pub fn World.target(self, slot: Int) -> Text {
+  if @owner(slot) is none { "{slot}@out" } else { olds[slot] }
+}
+
+pub fn World.merger(self, slot: Int) -> MergerName? {
+  if @slots[slot] is :list(_, merger) { merger } else { none }
+}
+
+pub fn every_slot() -> List<Int> { List.filled_by(8, slot => slot) }
+
+// An entry's main address and its aliases, in order.
+pub fn World.old_addresses(self, main: Int) -> List<Text> {
+  every_slot().filter(slot => @owner(slot) == main).map(slot => olds[slot])
+}
+
+fn shuffled<T>(take items: List<T>, edit rng: Rng) -> List<T> {
+  rng.shuffle(edit items)
+  items
+}
+
+// Deals the addresses out at random, to the cells of three rows.
+fn three_cells(take addresses: List<Text>, edit rng: Rng) -> List<Text> {
+  var cells = List.filled(3, List<Text>())
+  for address in shuffled(addresses, edit rng) { cells[rng.below(3)].push(address) }
+  [cells[0].join(" "), cells[1].join(";"), cells[2].join(" ").upper_ascii()]
+}
+
+fn csv_text(header: Str, take rows: List<Text>, edit rng: Rng) -> Text {
+  "{header}\n{shuffled(rows, edit rng).join("\n")}"
+}
+
+fn json_object(take members: List<Text>, edit rng: Rng) -> Text {
+  "\{{shuffled(members, edit rng).join(", ")}}"
+}
+
+fn World.policy_text(self, edit rng: Rng) -> Text {
+  var mergers = Map<Text, List<Text>>()
+  for slot in shuffled(every_slot(), edit rng) {
+    merger = @merger(slot) else continue
+    mergers.get_or_insert(merger.name, []).push(shuffled(@old_addresses(slot), edit rng)[0])
+  }
+
+  birch_domains = json.encode(shuffled<Text>(["b", "c"], edit rng))
+  companies = json_object([`"Ash": ["a"]`, "\"Birch\": {birch_domains}"], edit rng)
+  substitutions = json_object([`"ä": "ae"`, `"än": "an"`], edit rng)
+  settings: List<Text> = [
+    "\"domain\": \"{@domain()}\"",
+    "\"companies\": {companies}",
+    "\"substitutions\": {substitutions}",
+    "\"reserved\": {if @reserves_bo { `["bo"]` } else { "[]" }}",
+    "\"mergers\": {json.encode(mergers)}",
+    `"person_patterns": ["{given}", "{given}.{company}", "{given}{n}"]`,
+    `"list_patterns": ["{list}", "{list}{n}"]`,
+  ]
+  json_object(settings, edit rng)
+}
+
+// Has the program read the world from CSV and JSON. The seed decides every order in those files
+// that mustn't matter.
+pub fn World.plan(self, seed: Int) -> Plan {
+  var rng = random.new(seed), staff = List<Text>(), lists = List<Text>(), forwards = List<Text>()
+  for slot, used in @slots {
+    aliases = @old_addresses(slot).filter(address => address != olds[slot])
+    match used {
+      :person(name, year) => {
+        started = year.map(known => "{known}-01-01") else ""
+        alias_cell = shuffled(aliases, edit rng).join(" ")
+        staff.push("{olds[slot]},{name.written},,,{started},{alias_cell}")
+      }
+      :list(targets, _) => {
+        alias_cells = three_cells(aliases, edit rng)
+        for row, cell in three_cells(targets.map(target => @target(target)), edit rng) {
+          lists.push("{olds[slot]},{alias_cells[row]},{cell}")
+        }
+      }
+      :forward(targets) => {
+        cells = three_cells(targets.map(target => @target(target)), edit rng)
+        for cell in cells { forwards.push("{olds[slot]},{cell}") }
+      }
+      :unused | :alias(_) => {}
+    }
+  }
+
+  entries = parse(:staff, csv_text("address,given,middle,family,started,aliases", staff, edit rng))
+    + parse(:lists, csv_text("address,aliases,members", lists, edit rng))
+    + parse(:forwards, csv_text("address,targets", forwards, edit rng))
+  Plan(entries, Policy.read(@policy_text(edit rng)))
+}
