@@ -1,26 +1,27 @@
-// Takes generated companies from their files to the alias table, and compares that with a slow
-// model. The model works on plain text, and calls none of the program's code.
-import ./postfix
-import ./problems { Problems }
+// A slow model of who gets which address, and whom its mail reaches. It works on plain text, and
+// calls none of the program's code. output.tests compares the program's files with it.
 import ./worlds { World, every_slot, olds }
 
 // Whether a merger's name is reserved, or is an old address of anything but its own lists.
-fn World.is_refused(self) -> Bool {
+pub fn is_refused(world: World) -> Bool {
   every_slot().any(slot => {
-    merger = @merger(slot) else return false
-    if merger == :bo and @reserves_bo { return true }
-    olds.find("{merger}@{@domain()}") is some(at)
-      and @owner(at) is some(owner)
-      and @merger(owner) != merger
+    merger = world.merger(slot) else return false
+    if merger == :bo and world.reserves_bo { return true }
+    olds.find("{merger}@{world.domain()}") is some(at)
+      and world.owner(at) is some(owner)
+      and world.merger(owner) != merger
   })
 }
 
-fn World.new_addresses(self) -> Map<Int, Text> {
+// `given` has the new address of each person's and list's slot.
+pub data Model { world: World, given: Map<Int, Text> }
+
+pub fn Model.new(world: World) -> Model {
   // Each wish is a round, a year that ranks it in that round, a slot, and what it would accept.
   var given = Map<Int, Text>(), wishes = List<(Int, Int, Int, List<Text>)>()
-  for slot, used in @slots {
+  for slot, used in world.slots {
     if used is :list(_, some(merger)) {
-      given[slot] = "{merger}@{@domain()}"
+      given[slot] = "{merger}@{world.domain()}"
     } else if used is :list(_, none) {
       local = olds[slot].cut('@').0
       wishes.push((4, 0, slot, [local]))
@@ -38,86 +39,57 @@ fn World.new_addresses(self) -> Map<Int, Text> {
 
   for (_, _, slot, locals) in wishes.sorted() {
     for local in locals {
-      address = "{local}@{@domain()}"
-      if given.has(slot) or given.values().has(address) or (@reserves_bo and local == "bo") {
+      address = "{local}@{world.domain()}"
+      if given.has(slot) or given.values().has(address) or (world.reserves_bo and local == "bo") {
         continue
       }
 
-      if olds.find(address) is some(at) and @owner(at) is some(owner) and owner != slot { continue }
+      if olds.find(address) is some(at) and world.owner(at) is some(owner) and owner != slot {
+        continue
+      }
+
       given[slot] = address
     }
   }
 
-  given
+  Model { world, given }
 }
 
-// Follows a message as the old servers did, and notes the mailbox of everyone whom it reaches.
-fn World.deliver(
-  self,
-  slot: Int,
-  given: Map<Int, Text>,
-  edit seen: Set<Int>,
-  edit boxes: Set<Text>,
-) {
-  main = @owner(slot) else {
-    boxes.add(@target(slot))
-    return
-  }
-
-  if not seen.add(main) { return }
-  match @slots[main] {
-    :list(targets, _) | :forward(targets) => for target in targets {
-      @deliver(target, given, edit seen, edit boxes)
-    }
-    else => boxes.add(given[main])
+// Follows a message as the old servers did, and notes each slot that it passes through.
+fn Model.deliver(self, slot: Int, edit seen: Set<Int>) {
+  main = @world.owner(slot) else slot
+  if seen.add(main) and @world.slots[main] is :list(targets, _) | :forward(targets) {
+    for target in targets { @deliver(target, edit seen) }
   }
 }
 
-fn World.expected_table(self) -> List<Text> {
-  given = @new_addresses()
-  var lines = Set<Text>()
-  for slot in every_slot() {
-    main = @owner(slot) else continue
-    var seen = Set<Int>(), boxes = Set<Text>()
-    for source in every_slot() {
-      if source == main or (@merger(main) is not none and @merger(source) == @merger(main)) {
-        @deliver(source, given, edit seen, edit boxes)
-      }
-    }
-
-    if boxes.is_empty() { continue }
-    route = boxes.keys().sorted().join(", ")
-    lines.add("{olds[slot]}\t{route}")
-    if given.get(main) is some(address) { lines.add("{address}\t{route}") }
-  }
-
-  lines.keys().sorted()
+// The slots of the people and outsiders whom an entry's mail reached before the merger.
+pub fn Model.old_readers(self, main: Int) -> List<Int> {
+  var seen = Set<Int>()
+  @deliver(main, edit seen)
+  seen.keys().filter(slot => @world.slots[slot] is not :list(_, _) | :forward(_))
 }
 
-fn table_lines(text: Str) -> List<Text> { text.lines()[1..].map(line => copy line) }
-
-test "the alias table matches the model, in any order of the input" (world: World, seed: Int) {
-  if world.is_refused() {
-    expect world.plan(seed) fails Problems { .. }
-    return
-  }
-
-  expect table_lines(postfix.aliases(world.plan(seed))) == world.expected_table()
+// The entry itself, and any lists that it's merged with.
+pub fn Model.combined(self, main: Int) -> List<Int> {
+  merger = @world.merger(main) else return [main]
+  every_slot().filter(slot => @world.merger(slot) == merger)
 }
 
-// Postfix looks each result up again, so a mailbox that led anywhere else would leak mail.
-test "no address has two lines, and no mailbox is forwarded further" (world: World) {
-  if world.is_refused() { return }
-  aliases = postfix.aliases(world.plan(0))
-  var routes = Map<Text, Text>()
-  for line in aliases.lines()[1..] {
-    (address, some(route)) = line.cut('\t') else panic("a line has a tab")
-    expect routes.put(address, route) is none
-  }
+pub fn Model.new_readers(self, main: Int) -> List<Int> {
+  Set.of(@combined(main).flat_map(source => @old_readers(source))).keys()
+}
 
-  for _, route in routes {
-    for box in route.split_text(", ") {
-      if box.ends_with("@out") { expect not routes.has(box) } else { expect routes[box] == box }
-    }
-  }
+pub fn Model.mailbox(self, reader: Int) -> Text { @given.get(reader) else @world.target(reader) }
+
+pub fn Model.people(self) -> List<Int> {
+  every_slot().filter(slot => @world.slots[slot] is :person(_, _))
+}
+
+pub fn Model.lists(self) -> List<Int> {
+  every_slot().filter(slot => @world.slots[slot] is :list(_, _))
+}
+
+pub fn Model.forwards(self) -> List<Int> {
+  every_slot().filter(slot => @world.slots[slot] is :forward(_))
 }
