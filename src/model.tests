@@ -13,8 +13,18 @@ pub fn is_refused(world: World) -> Bool {
   })
 }
 
-// `given` has the new address of each person's and list's slot.
-pub data Model { world: World, given: Map<Int, Text> }
+// `given` has the new address of each person's and list's slot, and `collisions` says why that
+// isn't its first choice.
+pub data Model { world: World, given: Map<Int, Text>, collisions: Map<Int, Text> }
+
+fn obstacle(world: World, given: Map<Int, Text>, slot: Int, address: Text) -> Text? {
+  if world.reserves_bo and address.starts_with("bo@") { return "{address} is reserved" }
+  if olds.find(address) is some(at) and world.owner(at) is some(owner) and owner != slot {
+    return "{address} is the old address of another person, list or forward"
+  }
+
+  if given.values().has(address) { "{address} went to another person or list" } else { none }
+}
 
 pub fn Model.new(world: World) -> Model {
   // Each wish is a round, a year that ranks it in that round, a slot, and what it would accept.
@@ -37,22 +47,19 @@ pub fn Model.new(world: World) -> Model {
     }
   }
 
+  var collisions = Map<Int, Text>()
   for (_, _, slot, locals) in wishes.sorted() {
     for local in locals {
+      if given.has(slot) { break }
       address = "{local}@{world.domain()}"
-      if given.has(slot) or given.values().has(address) or (world.reserves_bo and local == "bo") {
-        continue
+      match obstacle(world, given, slot, address) {
+        some(reason) => _ = collisions.get_or_insert(slot, reason)
+        none => given[slot] = address
       }
-
-      if olds.find(address) is some(at) and world.owner(at) is some(owner) and owner != slot {
-        continue
-      }
-
-      given[slot] = address
     }
   }
 
-  Model { world, given }
+  Model { world, given, collisions }
 }
 
 // Follows a message as the old servers did, and notes each slot that it passes through.
@@ -92,4 +99,13 @@ pub fn Model.lists(self) -> List<Int> {
 
 pub fn Model.forwards(self) -> List<Int> {
   every_slot().filter(slot => @world.slots[slot] is :forward(_))
+}
+
+pub fn Model.name(self, slot: Int) -> Text {
+  if @world.slots[slot] is :person(name, _) { name.written } else { "" }
+}
+
+pub fn Model.company(self, slot: Int) -> Text {
+  if @world.owner(slot) is none { return "(outside)" }
+  if olds[slot].ends_with("@a") { "Ash" } else { "Birch" }
 }

@@ -7,22 +7,27 @@ import ./routing
 
 pub data Notice { mailbox: Address, text: Text }
 
+// `origins` has the old lists that now have this address.
+fn describe_list(address: Address, origins: [Address]) -> Text {
+  match origins {
+    [only] if only == address => "{address}"
+    [only] => "{address} (was {only})"
+    else => "{address} (combines {origins.map(list => Text(list)).join(" and ")})"
+  }
+}
+
 // Each list and forward, with the line that describes it to its members.
 fn shared_addresses(plan: Plan) -> List<(Holder, Text)> {
   var found = List<(Holder, Text)>()
   for name, lists in plan.book.mergers.keys().sorted().group_by(list => plan.book.mergers[list]) {
-    origins = lists.map(list => Text(list)).join(" and ")
-    found.push(
-      (:merger(name), "{name} ({if lists.size == 1 { "was" } else { "combines" }} {origins})")
-    )
+    found.push((:merger(name), describe_list(name, lists)))
   }
 
   for main, entry in plan.book.directory.entries {
     if entry.role is :person(_) or plan.book.mergers.has(main) { continue }
     line = match plan.new_address(main) {
       none => "{main} (a forward)"
-      some(address) if address == main => "{main}"
-      some(address) => "{address} (was {main})"
+      some(address) => describe_list(address, [main])
     }
 
     found.push((:entry(main), line))

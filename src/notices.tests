@@ -40,3 +40,10 @@ test "someone whose address doesn't change is told so" {
   notices = for_everyone(Plan([person("ann@a", "Ann")], policy_with(`{given}`, "a")))
   expect notices[0].text == "Dear Ann,\n\nYour mail address stays the same:\n\n    ann@a\n"
 }
+
+test "a list that a merger leaves at its own address isn't said to have moved" {
+  policy = policy_with(`{given}`, "a", `"mergers": {"sales": ["sales@a"], "help": ["desk@a"]}`)
+  entries = [person("ann@a", "Ann"), list("sales@a", "ann@a"), list("desk@a", "ann@a")]
+  notices = for_everyone(Plan(entries, policy))
+  expect notices[0].text.ends_with("    help@a (was desk@a)\n    sales@a\n")
+}

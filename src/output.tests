@@ -1,5 +1,6 @@
 // Takes generated companies from their files, in any order, to the program's output, and compares
 // that with the model.
+import csv
 import ./model { Model }
 import ./problems { Problems }
 import ./worlds { World, every_slot, olds }
@@ -12,6 +13,10 @@ fn file_text(plan: Plan, name: Str) -> Text {
 fn table_lines(plan: Plan, name: Str) -> List<Text> {
   text = file_text(plan, "postfix/{name}")
   text.lines().filter(line => not line.starts_with("#")).map(line => copy line)
+}
+
+fn sheet_rows(plan: Plan, name: Str) -> List<Text> {
+  csv.rows(file_text(plan, name), ',')[1..].map(row => row.join("|"))
 }
 
 fn expected_aliases(expected: Model) -> List<Text> {
@@ -47,6 +52,56 @@ fn expected_senders(expected: Model) -> List<Text> {
 fn expected_domains(world: World) -> List<Text> {
   old_domains: List<Text> = ["a\tOK", "b\tOK", "c\tOK"]
   if world.keeps_domain { old_domains } else { old_domains + ["new\tOK"] }
+}
+
+fn expected_addresses(expected: Model) -> List<Text> {
+  (expected.people() + expected.lists()).map(slot => {
+    kind = if expected.people().has(slot) { "person" } else { "list" }
+    "{olds[slot]}|{expected.given[slot]}|{kind}|{expected.name(slot)}|{expected.company(slot)}|"
+      + (expected.collisions.get(slot) else "")
+  })
+}
+
+fn expected_reach(expected: Model) -> List<Text> {
+  var rows = List<Text>()
+  for list in expected.lists() {
+    names = "{olds[list]}|{expected.given[list]}"
+    readers = expected.new_readers(list).sorted_by(reader => expected.world.target(reader))
+    if readers.is_empty() { rows.push("{names}||||reaches nobody") }
+    for reader in readers {
+      who = "{expected.mailbox(reader)}|{expected.name(reader)}|{expected.company(reader)}"
+      status = if expected.old_readers(list).has(reader) { "as before" } else { "added by merger" }
+      rows.push("{names}|{who}|{status}")
+    }
+  }
+
+  rows
+}
+
+// How a notice describes a list or a forward.
+fn expected_membership(expected: Model, slot: Int) -> Text {
+  address = expected.given.get(slot) else return "{olds[slot]} (a forward)"
+  origins = expected.combined(slot).map(list => olds[list])
+  if origins.size > 1 { return "{address} (combines {origins.join(" and ")})" }
+  if address == olds[slot] { address } else { "{address} (was {olds[slot]})" }
+}
+
+// A notice's lines, without the blank ones or any indentation.
+fn expected_notice(expected: Model, person: Int) -> List<Text> {
+  mailbox = expected.given[person]
+  var lines: List<Text> = ["Dear {expected.name(person)},", "Your new mail address is:", mailbox]
+  if mailbox == olds[person] { lines[1] = "Your mail address stays the same:" }
+  if expected.collisions.get(person) is some(reason) { lines.push("Please note that {reason}.") }
+
+  former = expected.world.old_addresses(person).filter(address => address != mailbox)
+  if not former.is_empty() { lines.push("You will still get mail that is sent to:") }
+  lines.append(former)
+
+  memberships = (expected.lists() + expected.forwards())
+    .filter(slot => expected.new_readers(slot).has(person))
+    .map(slot => expected_membership(expected, slot))
+  if not memberships.is_empty() { lines.push("These lists and forwards will reach you:") }
+  lines + Set.of(memberships).keys().sorted()
 }
 
 test "companies are refused just when the model refuses them" (world: World, seed: Int) {
@@ -93,4 +148,22 @@ test "just the lists and forwards that reach nobody get a warning" (world: World
   }
 
   expect postfix.warnings(world.plan(seed)) == warnings
+}
+
+test "both sheets match the model" (world: World, seed: Int) {
+  if model.is_refused(world) { return }
+  (plan, expected) = (world.plan(seed), Model(world))
+  expect sheet_rows(plan, "addresses.csv") == expected_addresses(expected)
+  expect sheet_rows(plan, "list_reach.csv") == expected_reach(expected)
+}
+
+test "each employee has one notice, which matches the model" (world: World, seed: Int) {
+  if model.is_refused(world) { return }
+  (plan, expected) = (world.plan(seed), Model(world))
+  expect documents(plan).count(file => file.0.starts_with("notices/")) == expected.people().size
+  for person in expected.people() {
+    text = file_text(plan, "notices/{expected.given[person].cut('@').0}.txt")
+    lines = text.lines().filter(line => line != "").map(line => copy line.trim())
+    expect lines == expected_notice(expected, person)
+  }
 }
