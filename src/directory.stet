@@ -41,12 +41,20 @@ pub type Directory {
   claim every main, entry in @entries {
     every alias in entry.aliases { @owners.get(alias) == main }
   }
-  claim every _, main in @owners { @entries.has(main) }
+
+  // Every old address is one that its entry lists.
+  claim every address, main in @owners {
+    @entries.get(main) is some(entry) and (address == main or entry.aliases.has(address))
+  }
 
 // Fails if two entries have an address in common. The order of the input is forgotten here.
 pub fn Directory.new(entries: [Entry]) -> Directory {
   claim if succeeds {
     every entry in entries { result.entries.get(entry.address) == entry }
+  }
+
+  claim if succeeds {
+    every _, entry in result.entries { entries.has(entry) }
   }
 
   Directory.of_sorted(entries.sorted_by(entry => entry.address))
@@ -57,11 +65,17 @@ fn Directory.of_sorted(entries: [Entry]) -> Directory {
     every entry in entries { result.entries.get(entry.address) == entry }
   }
 
+  claim if succeeds {
+    every _, entry in result.entries { entries.has(entry) }
+  }
+
   var directory = Directory {}, problems = Problems {}
   for at, entry in entries {
     invariant if problems.messages.is_empty() {
       every done in entries[..at] { directory.entries.get(done.address) == done }
     }
+
+    invariant every _, added in directory.entries { entries.has(added) }
 
     if entry.addresses().first_where(address => directory.owners.has(address)) is some(used) {
       other = directory.entries[directory.owners[used]]
@@ -79,6 +93,7 @@ fn Directory.add(edit self, entry: Entry) {
   proved require every address in entry.addresses() { not @owners.has(address) }
   claim @entries.get(entry.address) == entry
   claim every main, other in old @entries { @entries.get(main) == other }
+  claim every main, _ in @entries { main == entry.address or (old @entries).has(main) }
 
   addresses = entry.addresses()
   for at, address in addresses {

@@ -38,6 +38,19 @@ pub fn Plan.new(entries: [Entry], take policy: Policy) -> Plan {
     every entry in entries { result.book.directory.entries.get(entry.address) == entry }
   }
 
+  // No entry or old address is made up.
+  claim if succeeds {
+    every _, entry in result.book.directory.entries { entries.has(entry) }
+  }
+
+  claim if succeeds {
+    every address, main in result.book.directory.owners {
+      any entry in entries {
+        entry.address == main and (address == main or entry.aliases.has(address))
+      }
+    }
+  }
+
   Plan.for_directory(Directory(entries), policy)
 }
 
