@@ -46,6 +46,9 @@ pub fn AddressBook.new(
   edit problems: Problems,
 ) -> AddressBook {
   claim identical(result.directory, old directory) and identical(result.policy, old policy)
+  claim if problems.messages.is_empty() {
+    mergers.are_carried_out(result.mergers, result.policy.mergers, result.directory)
+  }
 
   merged = mergers.resolve(policy.mergers, directory, edit problems)
   AddressBook { directory, policy, mergers: merged }

@@ -2,6 +2,7 @@
 import ./address { Address }
 import ./address_book { AddressBook, Holder, holder_of }
 import ./directory { Directory, Entry }
+import ./mergers
 import ./naming { Collision }
 import ./policy { Policy }
 import ./problems { Problems }
@@ -10,6 +11,8 @@ pub type Plan { pub readonly book: AddressBook, pub readonly collisions: Map<Hol
   claim every main, entry in @book.directory.entries {
     entry.role is :forward(_) or @book.new_addresses.has(holder_of(@book.mergers, main))
   }
+
+  claim mergers.are_carried_out(@book.mergers, @book.policy.mergers, @book.directory)
 
 // An unknown target in one of the companies' domains is refused. Its address could be given out,
 // and whoever got it would join a list that nobody had put them on.
