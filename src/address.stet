@@ -52,7 +52,15 @@ pub fn read_or_report(text: Str, edit problems: Problems) -> Address? {
   address
 }
 
-pub fn Domain.address(self, local: Str) -> Address? { Address.read("{local}@{self}") }
+pub fn Domain.address(self, local: Str) -> Address? {
+  claim if result is some(address) { address.domain() == self }
+
+  if local.has('@') { return none }
+  address = try Address.read("{local}@{self}")
+  prove Text(address) == local.lower_ascii() + "@" + Text(self)
+  proof cut_join(local.lower_ascii(), '@', Text(self))
+  address
+}
 
 pub fn Address.local(self) -> Text { Text(self).cut('@').0 }
 

@@ -22,6 +22,9 @@ pub type AddressBook {
   claim mergers.are_declared(@mergers, @policy.mergers, @directory)
   claim every holder, address in @new_addresses { @new_holders.get(address) == holder }
 
+  // Every new address is in the new domain, as the reserved ones are.
+  claim every address, _ in @new_holders { address.domain() == @policy.domain }
+
   // A reserved word is never given out.
   claim every address, _ in @new_holders { not @policy.reserved.has(address) }
 
@@ -71,6 +74,7 @@ fn AddressBook.obstacle(self, holder: Holder, address: Address) -> Obstacle? {
 // Gives the address out, or else returns why it can't be.
 pub fn AddressBook.give(edit self, holder: Holder, address: Address) -> Obstacle? {
   require not @new_addresses.has(holder)
+  proved require address.domain() == @policy.domain
   claim if result is none { @new_addresses.get(holder) == address }
 
   if @obstacle(holder, address) is some(obstacle) { return obstacle }

@@ -15,8 +15,8 @@ pub data Collision { wanted: Address, obstacle: Obstacle }
 data Applicant { holder: Holder, name: Map<NamePart, Text> }
 
 // How far a series such as ann.lee2, ann.lee3 has been used, so that it's only searched once.
-// `kept` has the first address that was passed over for being each holder's old one.
-data Series { next: Int = first_number, kept: Map<Holder, Address> = Map() }
+// `kept` has the first number that was passed over for making each holder's old address.
+data Series { next: Int = first_number, kept: Map<Holder, Int> = Map() }
 
 // Earlier start dates come first, and unknown ones last. The old address breaks a tie.
 fn people_by_seniority(book: AddressBook) -> List<Entry> {
@@ -67,12 +67,18 @@ fn Applicant.new(
 
 // Gives the holder the lowest number that it may have, unless the address would be too long.
 fn Series.give_lowest(edit self, edit book: AddressBook, holder: Holder, before: Str, after: Str) {
-  if @kept.get(holder) is some(own) and book.give(holder, own) is none { return }
+  if @kept.get(holder) is some(number)
+      and book.policy.domain.address("{before}{number}{after}") is some(own)
+      and book.give(holder, own) is none {
+    return
+  }
+
   loop {
-    address = book.policy.domain.address("{before}{@next}{after}") else return
+    number = @next
+    address = book.policy.domain.address("{before}{number}{after}") else return
     @next += 1
     obstacle = book.give(holder, address) else return
-    if obstacle is :old_address_of(owner) { _ = @kept.get_or_insert(owner, address) }
+    if obstacle is :old_address_of(owner) { _ = @kept.get_or_insert(owner, number) }
   }
 }
 

@@ -17,15 +17,18 @@ data PolicyFile {
 
 PolicyFile is Json
 
-pub data Policy {
-  domain: Domain,
-  companies: Map<Domain, Text>,  // From each old domain to its company's name.
-  speller: Speller,
-  reserved: Set<Address>,
-  person_patterns: List<Pattern>,
-  list_patterns: List<Pattern>,
-  mergers: Map<Address, List<Address>>,  // From a new address to the old lists that it combines.
+pub type Policy {
+  pub readonly domain: Domain,
+  pub readonly companies: Map<Domain, Text>,  // From each old domain to its company's name.
+  pub readonly speller: Speller,
+  pub readonly reserved: Set<Address>,
+  pub readonly person_patterns: List<Pattern>,
+  pub readonly list_patterns: List<Pattern>,
+
+  // From a new address to the old lists that it combines.
+  pub readonly mergers: Map<Address, List<Address>>,
 }
+  claim every name, _ in @mergers { name.domain() == @domain }
 
 fn read_companies(written: Map<Text, List<Text>>, edit problems: Problems) -> Map<Domain, Text> {
   var companies = Map<Domain, Text>()
@@ -73,6 +76,8 @@ fn read_mergers(
   domain: Domain,
   edit problems: Problems,
 ) -> Map<Address, List<Address>> {
+  claim every name, _ in result { name.domain() == domain }
+
   var mergers = Map<Address, List<Address>>()
   for name, lists in written {
     merged = domain.address(name) else {
