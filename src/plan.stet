@@ -13,10 +13,33 @@ pub type Plan { pub readonly book: AddressBook, pub readonly collisions: Map<Hol
   }
 
   claim mergers.are_carried_out(@book.mergers, @book.policy.mergers, @book.directory)
+  claim every _, entry in @book.directory.entries {
+    are_known_or_outside(entry.targets(), @book.directory, @book.policy)
+  }
+
+  // No outside member's address is given out.
+  claim every _, entry in @book.directory.entries {
+    every target in entry.targets() {
+      @book.directory.owners.has(target) or not @book.new_holders.has(target)
+    }
+  }
+
+// Whether an address is in neither an old domain nor the new one.
+pub spec fn is_outside(policy: Policy, address: Address) -> Bool {
+  not policy.companies.has(address.domain()) and address.domain() != policy.domain
+}
+
+spec fn are_known_or_outside(targets: [Address], directory: Directory, policy: Policy) -> Bool {
+  every target in targets { directory.owners.has(target) or is_outside(policy, target) }
+}
 
 // An unknown target in one of the companies' domains is refused. Its address could be given out,
 // and whoever got it would join a list that nobody had put them on.
 fn check_domains(directory: Directory, policy: Policy, edit problems: Problems) {
+  claim if problems.messages.is_empty() {
+    every _, entry in directory.entries { are_known_or_outside(entry.targets(), directory, policy) }
+  }
+
   for address, _ in directory.owners {
     if not policy.companies.has(address.domain()) {
       problems.add("{address} is in a domain that the policy's companies don't have")
@@ -24,7 +47,18 @@ fn check_domains(directory: Directory, policy: Policy, edit problems: Problems) 
   }
 
   for _, entry in directory.entries {
-    for target in entry.targets() {
+    invariant if problems.messages.is_empty() {
+      every main, done in directory.entries {
+        _rest.has(main) or are_known_or_outside(done.targets(), directory, policy)
+      }
+    }
+
+    spec was_sound = problems.messages.is_empty()
+    for at, target in entry.targets() {
+      invariant if problems.messages.is_empty() {
+        was_sound and are_known_or_outside(entry.targets()[..at], directory, policy)
+      }
+
       if directory.owners.has(target) { continue }
       if policy.companies.has(target.domain()) or target.domain() == policy.domain {
         problems.add("{entry.description()} goes to {target}, which is in neither directory")

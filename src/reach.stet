@@ -30,12 +30,21 @@ spec fn is_closed(directory: Directory, addresses: Set<Address>) -> Bool {
   }
 }
 
+// Whether this is an entry's main address, or a target that's in neither directory.
+pub spec fn is_listed(directory: Directory, address: Address) -> Bool {
+  directory.entries.has(address)
+    or (not directory.owners.has(address)
+      and any _, entry in directory.entries { entry.targets().has(address) })
+}
+
 // Everywhere that mail to `main` goes. That's the smallest closed set that has `main` in it.
 fn visited(directory: Directory, main: Address) -> Set<Address> {
   claim result.has(main) and is_closed(directory, result)
   claim every other: Set<Address> {
     if other.has(main) and is_closed(directory, other) { other.has_all(result) }
   }
+
+  claim every address in result { address == main or is_listed(directory, address) }
 
   found = graph.reachable([main], address => next_hops(directory, address))
 
@@ -79,6 +88,8 @@ pub fn recipients(directory: Directory, main: Address) -> Set<Address> {
     result.has(address)
       == (visited(directory, main).has(address) and is_recipient(directory, address))
   }
+
+  claim every address in result { address == main or is_listed(directory, address) }
 
   // A person's mail reached nobody else.
   claim if is_recipient(directory, main) {

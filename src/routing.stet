@@ -2,7 +2,7 @@
 import ./address { Address }
 import ./address_book { Holder, holder_of }
 import ./directory { Entry }
-import ./plan { Plan }
+import ./plan { Plan, is_outside }
 import ./reach
 
 // The main addresses of the entries that a holder stands for.
@@ -31,6 +31,11 @@ pub fn audience(plan: Plan, holder: Holder) -> Set<Address> {
 
   claim if holder is :entry(main) and reach.is_recipient(plan.book.directory, main) {
     every address: Address { result.has(address) == (address == main) }
+  }
+
+  claim every address in result {
+    reach.is_recipient(plan.book.directory, address)
+      and (sources(plan, holder).has(address) or reach.is_listed(plan.book.directory, address))
   }
 
   mains = sources(plan, holder)
@@ -67,6 +72,8 @@ pub fn route(plan: Plan, address: Address) -> List<Address> {
       result.has(box) == any recipient in audience(plan, holder) { mailbox(plan, recipient) == box }
     }
   }
+
+  claim if plan.book.holder(address) is none { result.is_empty() }
 
   holder = plan.book.holder(address) else return []
   mailboxes = audience(plan, holder).keys().map(recipient => mailbox(plan, recipient))
@@ -137,4 +144,49 @@ pub proof fn only_a_merger_adds_members(plan: Plan, list: Entry, address: Addres
   claim every source in sources(plan, holder) { are_combined(plan, list.address, source) }
 
   entry_holds_its_addresses(plan, list, address)
+}
+
+// Mail only goes to the staff, and to outsiders whose addresses nobody here holds.
+proof fn member_is_staff_or_outside(plan: Plan, main: Address, member: Address) {
+  require plan.book.directory.entries.has(main)
+  require audience(plan, holder_of(plan.book.mergers, main)).has(member)
+  claim plan.book.directory.entries.get(member)?.role is some(:person(_))
+    or (plan.book.holder(member) is none and is_outside(plan.book.policy, member))
+
+  prove reach.is_listed(plan.book.directory, member)
+  prove reach.is_recipient(plan.book.directory, member)
+}
+
+proof fn members_mailbox_is_final(plan: Plan, main: Address, member: Address, box: Address) {
+  require plan.book.directory.entries.has(main), box == mailbox(plan, member)
+  require audience(plan, holder_of(plan.book.mergers, main)).has(member)
+  claim route(plan, box) == [box]
+    or (route(plan, box).is_empty() and is_outside(plan.book.policy, box))
+
+  member_is_staff_or_outside(plan, main, member)
+  if plan.book.directory.entries.get(member) is some(person) {
+    personal_mail_reaches_just_that_person(plan, person, box)
+  }
+}
+
+// Postfix looks each result up again, so a mailbox that led anywhere else would leak mail.
+pub proof fn no_mailbox_is_forwarded_further(
+  plan: Plan,
+  entry: Entry,
+  address: Address,
+  box: Address,
+) {
+  require answers_to(plan, entry, address), route(plan, address).has(box)
+  claim route(plan, box) == [box]
+    or (route(plan, box).is_empty() and is_outside(plan.book.policy, box))
+
+  entry_holds_its_addresses(plan, entry, address)
+  prove every member in audience(plan, holder_of(plan.book.mergers, entry.address)) {
+    if mailbox(plan, member) == box {
+      route(plan, box) == [box]
+        or (route(plan, box).is_empty() and is_outside(plan.book.policy, box))
+    }
+  } by {
+    members_mailbox_is_final(plan, entry.address, member, box)
+  }
 }
