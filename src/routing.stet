@@ -190,3 +190,54 @@ pub proof fn no_mailbox_is_forwarded_further(
     members_mailbox_is_final(plan, entry.address, member, box)
   }
 }
+
+// Whether a merger in the policy names both lists, by any of their old addresses.
+spec fn are_named_together(plan: Plan, first: Address, second: Address) -> Bool {
+  any _, named in plan.book.policy.mergers {
+    (any address in named { plan.book.directory.owners.get(address) == first })
+      and any address in named { plan.book.directory.owners.get(address) == second }
+  }
+}
+
+pub proof fn lists_combine_just_as_declared(plan: Plan, first: Address, second: Address) {
+  require first != second
+  claim are_combined(plan, first, second) == are_named_together(plan, first, second)
+}
+
+// Nobody gets mail because their new mailbox has the address of some other member.
+pub proof fn staff_get_mail_only_as_members(
+  plan: Plan,
+  list: Entry,
+  address: Address,
+  person: Address,
+) {
+  require answers_to(plan, list, address)
+  require plan.book.directory.entries.get(person)?.role is some(:person(_))
+
+  spec members = audience(plan, holder_of(plan.book.mergers, list.address))
+  claim route(plan, address).has(mailbox(plan, person)) == members.has(person)
+
+  entry_holds_its_addresses(plan, list, address)
+  prove every member in members {
+    member == person or mailbox(plan, member) != mailbox(plan, person)
+  } by {
+    member_is_staff_or_outside(plan, list.address, member)
+  }
+}
+
+// Private mail stays private: unless the policy merges a list, it has just the staff that it had.
+pub proof fn unmerged_list_keeps_its_staff(
+  plan: Plan,
+  list: Entry,
+  address: Address,
+  person: Address,
+) {
+  require answers_to(plan, list, address), not are_named_together(plan, list.address, list.address)
+  require plan.book.directory.entries.get(person)?.role is some(:person(_))
+  claim route(plan, address).has(mailbox(plan, person))
+    == reach.recipients(plan.book.directory, list.address).has(person)
+
+  staff_get_mail_only_as_members(plan, list, address, person)
+  prove holder_of(plan.book.mergers, list.address) == :entry(list.address)
+  prove sources(plan, :entry(list.address)).has(list.address)
+}
