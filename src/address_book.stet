@@ -22,6 +22,11 @@ pub type AddressBook {
   claim mergers.are_declared(@mergers, @policy.mergers, @directory)
   claim every holder, address in @new_addresses { @new_holders.get(address) == holder }
 
+  // An address is only given to a person, a list or a merger, and each of them gets one at most.
+  claim every address, holder in @new_holders {
+    @new_addresses.get(holder) == address and may_hold(holder, address, @directory, @mergers)
+  }
+
   // Every new address is in the new domain, as the reserved ones are.
   claim every address, _ in @new_holders { address.domain() == @policy.domain }
 
@@ -32,6 +37,22 @@ pub type AddressBook {
   claim every address, holder in @new_holders {
     if @directory.owners.get(address) is some(main) { holder_of(@mergers, main) == holder }
   }
+
+pub spec fn may_hold(
+  holder: Holder,
+  address: Address,
+  directory: Directory,
+  merged: Mergers,
+) -> Bool {
+  match holder {
+    :entry(main) => needs_own_address(main, directory, merged)
+    :merger(name) => address == name
+  }
+}
+
+pub spec fn needs_own_address(main: Address, directory: Directory, merged: Mergers) -> Bool {
+  directory.entries.get(main)?.role is some(:person(_) | :list(_)) and not merged.has(main)
+}
 
 pub proof fn new_addresses_are_unique(book: AddressBook, first: Holder, second: Holder) {
   require book.new_addresses.has(first), book.new_addresses.has(second), first != second
@@ -75,6 +96,7 @@ fn AddressBook.obstacle(self, holder: Holder, address: Address) -> Obstacle? {
 pub fn AddressBook.give(edit self, holder: Holder, address: Address) -> Obstacle? {
   require not @new_addresses.has(holder)
   proved require address.domain() == @policy.domain
+  proved require may_hold(holder, address, @directory, @mergers)
   claim if result is none { @new_addresses.get(holder) == address }
 
   if @obstacle(holder, address) is some(obstacle) { return obstacle }

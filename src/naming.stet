@@ -1,6 +1,6 @@
 // Chooses the new addresses, and settles collisions.
 import ./address { Address }
-import ./address_book { AddressBook, Holder, Obstacle }
+import ./address_book { AddressBook, Holder, Obstacle, needs_own_address }
 import ./directory { Entry }
 import ./pattern { NamePart, Pattern }
 import ./policy { Policy }
@@ -14,12 +14,18 @@ pub data Collision { wanted: Address, obstacle: Obstacle }
 
 data Applicant { holder: Holder, name: Map<NamePart, Text> }
 
+spec fn may_apply(holder: Holder, book: AddressBook) -> Bool {
+  holder is :entry(main) and needs_own_address(main, book.directory, book.mergers)
+}
+
 // How far a series such as ann.lee2, ann.lee3 has been used, so that it's only searched once.
 // `kept` has the first number that was passed over for making each holder's old address.
 data Series { next: Int = first_number, kept: Map<Holder, Int> = Map() }
 
 // Earlier start dates come first, and unknown ones last. The old address breaks a tie.
 fn people_by_seniority(book: AddressBook) -> List<Entry> {
+  claim every entry in result { may_apply(:entry(entry.address), book) }
+
   book.directory.staff().sorted_by(entry => {
     if entry.role is :person(person) and person.started is some(date) {
       (false, Int(date.day_number()), entry.address)
@@ -31,6 +37,8 @@ fn people_by_seniority(book: AddressBook) -> List<Entry> {
 
 // These are in the order of their old addresses, as the directory is.
 fn unmerged_lists(book: AddressBook) -> List<Entry> {
+  claim every entry in result { may_apply(:entry(entry.address), book) }
+
   book.directory.lists().filter(entry => not book.mergers.has(entry.address))
 }
 
@@ -67,6 +75,8 @@ fn Applicant.new(
 
 // Gives the holder the lowest number that it may have, unless the address would be too long.
 fn Series.give_lowest(edit self, edit book: AddressBook, holder: Holder, before: Str, after: Str) {
+  proved require may_apply(holder, book)
+
   if @kept.get(holder) is some(number)
       and book.policy.domain.address("{before}{number}{after}") is some(own)
       and book.give(holder, own) is none {
@@ -90,6 +100,8 @@ fn give_by_patterns(
   patterns: [Pattern],
   edit collisions: Map<Holder, Collision>,
 ) {
+  proved require every applicant in applicants { may_apply(applicant.holder, book) }
+
   var series = Map<(Text, Text), Series>()
   for pattern in patterns {
     for applicant in applicants {

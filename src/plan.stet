@@ -8,10 +8,7 @@ import ./policy { Policy }
 import ./problems { Problems }
 
 pub type Plan { pub readonly book: AddressBook, pub readonly collisions: Map<Holder, Collision> }
-  claim every main, entry in @book.directory.entries {
-    entry.role is :forward(_) or @book.new_addresses.has(holder_of(@book.mergers, main))
-  }
-
+  claim everyone_has_an_address(@book)
   claim mergers.are_carried_out(@book.mergers, @book.policy.mergers, @book.directory)
   claim every _, entry in @book.directory.entries {
     are_known_or_outside(entry.targets(), @book.directory, @book.policy)
@@ -23,6 +20,12 @@ pub type Plan { pub readonly book: AddressBook, pub readonly collisions: Map<Hol
       @book.directory.owners.has(target) or not @book.new_holders.has(target)
     }
   }
+
+spec fn everyone_has_an_address(book: AddressBook) -> Bool {
+  every main, entry in book.directory.entries {
+    entry.role is :forward(_) or book.new_addresses.has(holder_of(book.mergers, main))
+  }
+}
 
 // Whether an address is in neither an old domain nor the new one.
 pub spec fn is_outside(policy: Policy, address: Address) -> Bool {
@@ -63,6 +66,16 @@ fn check_domains(directory: Directory, policy: Policy, edit problems: Problems) 
       if policy.companies.has(target.domain()) or target.domain() == policy.domain {
         problems.add("{entry.description()} goes to {target}, which is in neither directory")
       }
+    }
+  }
+}
+
+fn check_addresses(book: AddressBook, edit problems: Problems) {
+  claim if problems.messages.is_empty() { everyone_has_an_address(book) }
+
+  for main, entry in book.directory.entries {
+    if entry.role is not :forward(_) and not book.new_addresses.has(holder_of(book.mergers, main)) {
+      problems.add("no pattern gives {entry.description()} a free address")
     }
   }
 }
@@ -112,12 +125,7 @@ fn Plan.for_directory(take directory: Directory, take policy: Policy) -> Plan {
   collisions = naming.give_out_addresses(edit book, edit problems)
   problems.fail_if_any()
 
-  for main, entry in book.directory.entries {
-    if entry.role is not :forward(_) and not book.new_addresses.has(holder_of(book.mergers, main)) {
-      problems.add("no pattern gives {entry.description()} a free address")
-    }
-  }
-
+  check_addresses(book, edit problems)
   problems.fail_if_any()
   Plan { book, collisions }
 }

@@ -106,6 +106,22 @@ proof fn entry_holds_its_addresses(plan: Plan, entry: Entry, address: Address) {
   claim plan.book.holder(address) == holder_of(plan.book.mergers, entry.address)
 }
 
+// No stray address is routed, so the rules below cover all mail.
+pub proof fn only_entries_are_routed(plan: Plan, address: Address) {
+  require not route(plan, address).is_empty()
+  claim any _, entry in plan.book.directory.entries { answers_to(plan, entry, address) }
+
+  if plan.book.directory.owners.get(address) is some(main) {
+    prove answers_to(plan, plan.book.directory.entries[main], address)
+  } else if plan.book.new_holders.get(address) is some(holder) {
+    prove route(plan, address).has(route(plan, address)[0])
+    prove not sources(plan, holder).is_empty()
+    spec main = sources(plan, holder)[0]
+    prove sources(plan, holder).has(main)
+    prove answers_to(plan, plan.book.directory.entries[main], address)
+  }
+}
+
 pub proof fn personal_mail_reaches_just_that_person(plan: Plan, person: Entry, address: Address) {
   require person.role is :person(_), answers_to(plan, person, address)
   claim plan.new_address(person.address) is some(own) and route(plan, address) == [own]
