@@ -8,10 +8,15 @@ const max_address_bytes = 254
 const local_symbols = ascii_set("!#$%&'*+-/=?^_`\{|}~")
 
 // An address never has a capital letter, so two that differ only in case are equal.
-pub type Address = distinct Text where has_no_capitals(it) and it.has('@')
+pub type Address = distinct Text where has_no_capitals(it) and it.has('@') and is_one_word(it)
 pub type Domain = distinct Text where has_no_capitals(it)
 
 fn has_no_capitals(text: Str) -> Bool { text.bytes.all(byte => byte is not 'A'..='Z') }
+
+// Whether a mail table reads this as one address, and not as several or as a comment.
+fn is_one_word(text: Str) -> Bool {
+  text.get(0) != '#' and text.bytes.all(byte => byte > ' ' and byte != ',')
+}
 
 fn is_domain(text: Str) -> Bool {
   text.split('.').all(label => {
@@ -43,7 +48,31 @@ pub fn Address.read(text: Str) -> Address? {
     return none
   }
 
+  // No input can break the rule on Address.
+  prove is_one_word(text.lower_ascii()) by {
+    parts_are_words(local)
+    parts_are_words(domain)
+    cut_is(text, '@')
+    prove is_one_word(text)
+  }
+
   Address(text.lower_ascii())
+}
+
+proof fn parts_are_words(text: [u8]) {
+  require every part in text.parts('.') {
+    every byte in part { byte > ' ' and byte != ',' }
+  }
+
+  claim every byte in text { byte > ' ' and byte != ',' }
+  decreases text.size
+
+  spec end = text.find_or_end('.')
+  prove text.parts('.')[0] == text[..end]
+  if end < text.size {
+    prove text.parts('.')[1..] == text[end + 1..].parts('.')
+    parts_are_words(text[end + 1..])
+  }
 }
 
 pub fn read_or_report(text: Str, edit problems: Problems) -> Address? {

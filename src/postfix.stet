@@ -6,20 +6,57 @@ import ./routing
 // Postfix defers mail to an alias with more recipients than this, unless it's set to allow more.
 const default_expansion_limit = 1000
 
-fn heading(setting: Str) -> Text { "# For Postfix's {setting}. Written by mailmaps." }
-
 // A row's line, without its ending.
 spec fn line_of(row: (Text, Text)) -> [u8] { row.0 + "\t" + row.1 }
 
+spec fn fits_on_a_line(row: (Text, Text)) -> Bool {
+  not row.0.has('\t') and not row.0.has('\n') and not row.1.has('\n')
+}
+
+// A table's lines, after its heading.
+spec fn lines_of(table: [u8]) -> List<List<u8>> {
+  parts = table.parts('\n')[1..]
+  if parts.size > 0 and parts[parts.size - 1].is_empty() { parts[..parts.size - 1] } else { parts }
+}
+
+proof fn joining_breaks_no_line(texts: [Text]) {
+  require every text in texts { not text.has('\n') }
+  claim not texts.join(", ").has('\n')
+}
+
+proof fn one_more_line(table: [u8], line: [u8]) {
+  require table.last() == '\n', not line.has('\n')
+  claim lines_of(table + line + "\n") == lines_of(table) + [line]
+
+  spec body = table[..table.size - 1]
+  prove table == body + ['\n'] + []
+  prove table + line + "\n" == body + ['\n'] + (line + ['\n'] + [])
+  parts_join(body, '\n', [])
+  parts_join(body, '\n', line + ['\n'] + [])
+  parts_join(line, '\n', [])
+}
+
 fn format_table(setting: Str, take rows: List<(Text, Text)>) -> Text {
-  claim result == heading(setting) + "\n" + (old rows).sorted().flat_map(row => line_of(row) + "\n")
+  proved require not setting.has('\n')
+  spec fits = every row in old rows { fits_on_a_line(row) }
+  claim if fits {
+    lines_of(result) == (old rows).sorted().map(row => line_of(row))
+  }
 
   rows.sort()
-  var text = "{heading(setting)}\n"
+  heading = "# For Postfix's {setting}. Written by mailmaps."
+  var text = "{heading}\n"
+  prove not heading.has('\n')
+  prove text == heading + ['\n'] + []
+  proof parts_join(heading, '\n', [])
   for at, (key, value) in rows {
-    invariant text == heading(setting) + "\n" + rows[..at].flat_map(row => line_of(row) + "\n")
+    invariant text.bytes.last() == '\n'
+    invariant if fits { lines_of(text) == rows[..at].map(row => line_of(row)) }
 
+    spec before = text
     text.add("{key}\t{value}\n")
+    prove text == before + line_of(rows[at]) + "\n"
+    proof if fits { one_more_line(before, line_of(rows[at])) }
   }
 
   text
@@ -39,7 +76,9 @@ pub fn mailboxes(plan: Plan) -> Text {
 
 fn alias_row(address: Address, route: [Address]) -> (Text, Text) {
   claim result.0 == Text(address) and result.1 == route.map(box => Text(box)).join(", ")
+  claim fits_on_a_line(result)
 
+  proof joining_breaks_no_line(route.map(box => Text(box)))
   (Text(address), route.map(box => Text(box)).join(", "))
 }
 
@@ -47,6 +86,7 @@ fn alias_row(address: Address, route: [Address]) -> (Text, Text) {
 // so that its mail is refused and doesn't vanish.
 fn alias_rows(plan: Plan) -> List<(Text, Text)> {
   claim result.all_distinct(row => row.0)
+  claim every row in result { fits_on_a_line(row) }
   claim every address: Address {
     routing.route(plan, address).is_empty()
       or result.has(alias_row(address, routing.route(plan, address)))
@@ -65,6 +105,7 @@ fn alias_rows(plan: Plan) -> List<(Text, Text)> {
   var rows = List<(Text, Text)>()
   for at, address in addresses {
     invariant rows.all_distinct(row => row.0)
+    invariant every row in rows { fits_on_a_line(row) }
     invariant every done in addresses[..at] {
       routing.route(plan, done).is_empty() or rows.has(alias_row(done, routing.route(plan, done)))
     }
@@ -84,7 +125,39 @@ fn alias_rows(plan: Plan) -> List<(Text, Text)> {
   rows
 }
 
-pub fn aliases(plan: Plan) -> Text { format_table("virtual_alias_maps", alias_rows(plan)) }
+pub fn aliases(plan: Plan) -> Text {
+  // No address has two lines.
+  claim lines_of(result).all_distinct(line => line.cut('\t').0)
+
+  // Each address that reaches anyone has a line, with its route.
+  claim every address: Address {
+    routing.route(plan, address).is_empty()
+      or lines_of(result).has(line_of(alias_row(address, routing.route(plan, address))))
+  }
+
+  // There are no other lines.
+  claim every line in lines_of(result) {
+    any address: Address {
+      not routing.route(plan, address).is_empty()
+        and line == line_of(alias_row(address, routing.route(plan, address)))
+    }
+  }
+
+  rows = alias_rows(plan)
+  spec unsorted = rows
+  spec sorted = rows.sorted()
+  prove every row in sorted { fits_on_a_line(row) and unsorted.has(row) }
+  prove every row in unsorted { sorted.has(row) }
+  prove sorted.all_distinct(row => row.0)
+  prove every row in sorted { line_of(row).cut('\t').0 == row.0 } by {
+    cut_join(row.0, '\t', row.1)
+  }
+
+  text = format_table("virtual_alias_maps", rows)
+  prove lines_of(text) == sorted.map(row => line_of(row))
+  prove every row in unsorted { lines_of(text).has(line_of(row)) }
+  text
+}
 
 // Mail that someone still sends from an old address leaves under their new one.
 pub fn senders(plan: Plan) -> Text {
