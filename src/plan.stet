@@ -104,10 +104,15 @@ pub fn Plan.new(entries: [Entry], take policy: Policy) -> Plan {
   Plan.for_directory(Directory(entries), policy)
 }
 
-// The same entries in another order give the very same plan.
+fn plan_unless_refused(entries: [Entry], policy: Policy) -> Plan? {
+  some(Plan(entries, policy)) catch Problems(_) { none }
+}
+
+// The same entries in another order are refused too, or give the very same plan.
 pub proof fn input_order_decides_nothing(first: [Entry], second: [Entry], policy: Policy) {
   require is_permutation(first, second)
-  claim if Plan(first, policy) returns one and Plan(second, policy) returns other {
+  claim if plan_unless_refused(first, policy) returns one
+      and plan_unless_refused(second, policy) returns other {
     identical(one, other)
   }
 
