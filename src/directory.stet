@@ -25,6 +25,46 @@ pub fn Entry.targets(self) -> [Address] {
   }
 }
 
+// Whether two entries differ only in the order of their aliases, members or targets.
+pub spec fn are_alike(first: Entry, second: Entry) -> Bool {
+  first.address == second.address
+    and is_permutation(first.aliases, second.aliases)
+    and match (first.role, second.role) {
+      (:list(one), :list(other)) | (:forward(one), :forward(other)) => is_permutation(one, other)
+      else => first.role == second.role
+    }
+}
+
+pub fn Entry.sorted(self) -> Entry {
+  claim are_alike(result, self)
+
+  role: Role = match @role {
+    :person(person) => :person(person)
+    :list(members) => :list(members.sorted())
+    :forward(targets) => :forward(targets.sorted())
+  }
+
+  Entry { address: @address, aliases: @aliases.sorted(), role }
+}
+
+pub proof fn alike_entries_sort_the_same(first: Entry, second: Entry) {
+  require are_alike(first, second)
+  claim first.sorted() == second.sorted()
+
+  sorting_forgets_order(first.aliases, second.aliases)
+  sorting_forgets_order(first.targets(), second.targets())
+}
+
+proof fn sorting_forgets_order(first: [Address], second: [Address]) {
+  require is_permutation(first, second)
+  claim first.sorted() == second.sorted()
+}
+
+// Whether these are the same entries, but for their order and the order within each.
+pub spec fn are_reordered(first: [Entry], second: [Entry]) -> Bool {
+  is_permutation(first.map(entry => entry.sorted()), second.map(entry => entry.sorted()))
+}
+
 pub fn Entry.description(self) -> Text {
   match @role {
     :person(person) => "{person.full_name()} <{@address}>"
@@ -50,14 +90,25 @@ pub type Directory {
 // Fails if two entries have an address in common. The order of the input is forgotten here.
 pub fn Directory.new(entries: [Entry]) -> Directory {
   claim if succeeds {
-    every entry in entries { result.entries.get(entry.address) == entry }
+    every entry in entries {
+      result.entries.get(entry.address) is some(kept) and are_alike(kept, entry)
+    }
   }
 
   claim if succeeds {
-    every _, entry in result.entries { entries.has(entry) }
+    every _, kept in result.entries {
+      any entry in entries { are_alike(kept, entry) }
+    }
   }
 
-  Directory.of_sorted(entries.sorted_by(entry => entry.address))
+  tidied = entries.map(entry => entry.sorted())
+  prove every i in 0..entries.size { are_alike(tidied[i], entries[i]) }
+  Directory.of_unsorted(tidied)
+}
+
+fn Directory.of_unsorted(take entries: List<Entry>) -> Directory {
+  entries.sort_by(entry => entry.address)
+  Directory.of_sorted(entries)
 }
 
 fn Directory.of_sorted(entries: [Entry]) -> Directory {
@@ -110,8 +161,18 @@ fn Directory.add(edit self, entry: Entry) {
 
 // The same entries in another order are refused too, or give the very same directory.
 pub proof fn order_is_forgotten(first: [Entry], second: [Entry]) {
-  require is_permutation(first, second)
+  require are_reordered(first, second)
   claim identical(some(Directory(first)) catch _ { none }, some(Directory(second)) catch _ { none })
+
+  sorted_directories_agree(first.map(entry => entry.sorted()), second.map(entry => entry.sorted()))
+}
+
+proof fn sorted_directories_agree(first: [Entry], second: [Entry]) {
+  require is_permutation(first, second)
+  claim identical(
+    some(Directory.of_unsorted(first)) catch _ { none },
+    some(Directory.of_unsorted(second)) catch _ { none },
+  )
 }
 
 // Finds an entry by its main address or by an alias.

@@ -1,7 +1,7 @@
 // The finished assignment, in which every person and every list has a new address.
 import ./address { Address }
 import ./address_book { AddressBook, Holder, holder_of }
-import ./directory { Directory, Entry }
+import ./directory { Directory, Entry, are_alike }
 import ./mergers
 import ./naming { Collision }
 import ./policy { Policy }
@@ -85,12 +85,16 @@ pub fn Plan.new(entries: [Entry], take policy: Policy) -> Plan {
 
   // Nobody is left out.
   claim if succeeds {
-    every entry in entries { result.book.directory.entries.get(entry.address) == entry }
+    every entry in entries {
+      result.book.directory.entries.get(entry.address) is some(kept) and are_alike(kept, entry)
+    }
   }
 
   // No entry or old address is made up.
   claim if succeeds {
-    every _, entry in result.book.directory.entries { entries.has(entry) }
+    every _, kept in result.book.directory.entries {
+      any entry in entries { are_alike(kept, entry) }
+    }
   }
 
   claim if succeeds {
@@ -110,7 +114,7 @@ fn plan_unless_refused(entries: [Entry], policy: Policy) -> Plan? {
 
 // The same entries in another order are refused too, or give the very same plan.
 pub proof fn input_order_decides_nothing(first: [Entry], second: [Entry], policy: Policy) {
-  require is_permutation(first, second)
+  require directory.are_reordered(first, second)
   claim if plan_unless_refused(first, policy) returns one
       and plan_unless_refused(second, policy) returns other {
     identical(one, other)

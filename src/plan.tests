@@ -20,8 +20,8 @@ test "a stray domain, and a member whose address could go to someone else, are r
   expect Plan(entries, policy_with(`{given}`)) fails Problems {
     messages: [
       "al@aa is in a domain that the policy's companies don't have",
-      "the list team@b goes to gone@a, which is in neither directory",
       "the list team@b goes to ann@new, which is in neither directory",
+      "the list team@b goes to gone@a, which is in neither directory",
     ],
   }
 }
