@@ -3,8 +3,10 @@ import csv
 import time
 import unicode
 import ./address { Address }
-import ./directory { Entry, Person, Role }
+import ./directory { Entry, Person, are_reordered }
 import ./problems { Problems }
+
+part proofs/directory_files
 
 pub type Kind = staff | lists | forwards
 
@@ -96,21 +98,62 @@ fn read_rows<Row: csv.Csv + Owned>(
   entries
 }
 
+spec fn rows_of(rows: [Entry], main: Address) -> [Entry] { rows.filter(row => row.address == main) }
+
+// Whether the entry has just the aliases and targets of its rows.
+spec fn is_joined(entry: Entry, rows: [Entry], kind: Kind) -> Bool {
+  entry.aliases == rows_of(rows, entry.address).flat_map(row => row.aliases)
+    and entry.targets() == rows_of(rows, entry.address).flat_map(row => row.targets())
+    and if kind == :lists { entry.role is :list(_) } else { entry.role is :forward(_) }
+}
+
 // A list or a forward may take several rows of one file, as when there's a row for each member.
-fn join_rows(rows: [Entry], role: fn(List<Address>) -> Role) -> List<Entry> {
-  rows.group_by(row => row.address).map((main, group) => Entry {
+fn join_rows(rows: [Entry], kind: Kind) -> List<Entry> {
+  claim result.all_distinct(entry => entry.address)
+  claim every main: Address {
+    result.any(entry => entry.address == main) == rows.any(row => row.address == main)
+  }
+
+  claim every entry in result { is_joined(entry, rows, kind) }
+
+  groups = rows.group_by(row => row.address)
+  prove every main, group in groups { group == rows_of(rows, main) }
+  prove every main: Address { groups.has(main) == rows.any(row => row.address == main) }
+  joined = groups.map((main, group) => join_group(main, group, kind))
+  prove joined.map(entry => entry.address) == groups.keys()
+  joined
+}
+
+fn join_group(main: Address, rows: [Entry], kind: Kind) -> Entry {
+  claim result.address == main and result.aliases == rows.flat_map(row => row.aliases)
+  claim result.targets() == rows.flat_map(row => row.targets())
+  claim if kind == :lists { result.role is :list(_) } else { result.role is :forward(_) }
+
+  targets = rows.flat_map(row => copy row.targets())
+  Entry {
     address: main,
-    aliases: group.flat_map(row => row.aliases),
-    role: role(group.flat_map(row => copy row.targets())),
-  })
+    aliases: rows.flat_map(row => row.aliases),
+    role: if kind == :lists { :list(targets) } else { :forward(targets) },
+  }
+}
+
+// Rows in another order, or with their cells in another order, give entries that are as good.
+pub proof fn row_order_decides_nothing(first: [Entry], second: [Entry], kind: Kind) {
+  require are_reordered(first, second)
+  claim are_reordered(join_rows(first, kind), join_rows(second, kind))
+
+  spec one = join_rows(first, kind)
+  spec other = join_rows(second, kind)
+  joined_entries_recur(first, second, one, other, kind)
+  joined_entries_recur(second, first, other, one, kind)
+  distinct_items_permute(one.map(entry => entry.sorted()), other.map(entry => entry.sorted()))
 }
 
 fn read_entries(kind: Kind, text: Str) -> List<Entry> {
   match kind {
     :staff => read_rows<StaffRow>(text, row => row.entry())
-    :lists => join_rows(read_rows<ListRow>(text, row => row.entry()), members => :list(members))
-    :forwards =>
-      join_rows(read_rows<ForwardRow>(text, row => row.entry()), targets => :forward(targets))
+    :lists => join_rows(read_rows<ListRow>(text, row => row.entry()), kind)
+    :forwards => join_rows(read_rows<ForwardRow>(text, row => row.entry()), kind)
   }
 }
 
