@@ -5,6 +5,8 @@ import ./pattern { Pattern, Subject }
 import ./problems { Problems }
 import ./speller { Speller }
 
+part proofs/policy
+
 data PolicyFile {
   domain: Text,
   companies: Map<Text, List<Text>>,
@@ -93,8 +95,7 @@ fn read_mergers(
   mergers
 }
 
-pub fn Policy.read(text: Str) -> Policy {
-  file = json.decode_strict<PolicyFile>(text) catch e { fail Problems { messages: ["{e}"] } }
+fn Policy.of_sorted(file: PolicyFile) -> Policy {
   domain = Domain.read(file.domain)
     else fail Problems { messages: ["\"{file.domain}\" isn't a domain"] }
 
@@ -111,4 +112,59 @@ pub fn Policy.read(text: Str) -> Policy {
 
   problems.fail_if_any()
   policy
+}
+
+fn sorted_groups(groups: Map<Text, List<Text>>) -> List<(Text, List<Text>)> {
+  groups.keys().sorted().map(name => (name, groups[name].sorted()))
+}
+
+fn sorted_pairs(pairs: Map<Text, Text>) -> List<(Text, Text)> {
+  pairs.keys().sorted().map(key => (key, pairs[key]))
+}
+
+// Only the patterns' order means anything, so every other order in the file is forgotten here.
+fn Policy.of_file(file: PolicyFile) -> Policy {
+  Policy.of_sorted(PolicyFile {
+    ..file,
+    companies: Map.of_pairs(sorted_groups(file.companies)),
+    substitutions: Map.of_pairs(sorted_pairs(file.substitutions)),
+    reserved: file.reserved.sorted(),
+    mergers: Map.of_pairs(sorted_groups(file.mergers)),
+  })
+}
+
+pub fn Policy.read(text: Str) -> Policy {
+  file = json.decode_strict<PolicyFile>(text) catch e { fail Problems { messages: ["{e}"] } }
+  Policy.of_file(file)
+}
+
+// Whether two settings have the same names, each with the same items in any order.
+spec fn are_same_groups(first: Map<Text, List<Text>>, second: Map<Text, List<Text>>) -> Bool {
+  (every name, _ in second { first.has(name) }) and every name, items in first {
+    second.get(name) is some(others) and is_permutation(items, others)
+  }
+}
+
+fn policy_unless_refused(file: PolicyFile) -> Policy? {
+  some(Policy.of_file(file)) catch Problems(_) { none }
+}
+
+// The same settings in another order are refused too, or give the very same policy.
+pub proof fn policy_order_decides_nothing(first: PolicyFile, second: PolicyFile) {
+  require first.domain == second.domain
+  require first.person_patterns == second.person_patterns,
+    first.list_patterns == second.list_patterns
+  require are_same_groups(first.companies, second.companies)
+  require are_same_groups(first.mergers, second.mergers)
+  require first.substitutions == second.substitutions  // Maps are equal in any order.
+  require is_permutation(first.reserved, second.reserved)
+  claim if policy_unless_refused(first) returns one
+      and policy_unless_refused(second) returns other {
+    identical(one, other)
+  }
+
+  groups_sort_the_same(first.companies, second.companies)
+  groups_sort_the_same(first.mergers, second.mergers)
+  pairs_sort_the_same(first.substitutions, second.substitutions)
+  texts_sort_the_same(first.reserved, second.reserved)
 }

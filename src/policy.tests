@@ -27,10 +27,10 @@ test "every mistake is reported" {
       `the reserved word "a b" can't stand before an @`,
       `the pattern "{first}" has {first}, which isn't a placeholder for a person`,
       `list_patterns is empty`,
-      `the merger's name "x@y" can't stand before an @`,
-      `"sales" isn't a mail address`,
-      `two mergers are named sales@new`,
       `the merger sales@new has no lists`,
+      `two mergers are named sales@new`,
+      `"sales" isn't a mail address`,
+      `the merger's name "x@y" can't stand before an @`,
     ],
   }
 }
