@@ -65,6 +65,21 @@ pub spec fn are_reordered(first: [Entry], second: [Entry]) -> Bool {
   is_permutation(first.map(entry => entry.sorted()), second.map(entry => entry.sorted()))
 }
 
+// Shuffling within each entry, and then shuffling the entries, counts as reordering them.
+pub proof fn shuffles_are_reorderings(first: [Entry], between: [Entry], second: [Entry]) {
+  require first.size == between.size, every i in 0..first.size { are_alike(first[i], between[i]) }
+  require is_permutation(between, second)
+  claim are_reordered(first, second)
+
+  prove every i in 0..first.size { first[i].sorted() == between[i].sorted() } by {
+    alike_entries_sort_the_same(first[i], between[i])
+  }
+
+  prove first.map(entry => entry.sorted()) == between.map(entry => entry.sorted())
+
+  permutation_map(between, second, entry => entry.sorted())
+}
+
 pub fn Entry.description(self) -> Text {
   match @role {
     :person(person) => "{person.full_name()} <{@address}>"

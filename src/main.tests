@@ -38,6 +38,39 @@ test "mistakes in several files are reported together, and nothing is written" w
   })
 }
 
+test "a mistake in the policy is reported under its name" with scenarios {
+  with_example(() => {
+    write_file("policy.json", `{"domain": "a b", "companies": {}, "person_patterns": ["x"]}`)
+    expect run_command(usual)
+      == CommandResult { exit_code: 1, stderr: "mailmaps: policy.json: \"a b\" isn't a domain\n" }
+  })
+}
+
+test "a member whose address would go to an employee stops the run" with scenarios {
+  with_example(() => {
+    write_file("pine/forwards.csv", "address,targets\npay@pine.example,Dewi@HarborPine.example\n")
+    expect run_command(usual) == CommandResult {
+      exit_code: 1,
+      stderr: "mailmaps: the forward pay@pine.example goes to dewi@harborpine.example, "
+        + "which is in neither directory\n",
+    }
+
+    expect read_file("maps/postfix/virtual") is none
+  })
+}
+
+test "a forward that reaches nobody gets a warning, and no line" with scenarios {
+  with_example(() => {
+    write_file("pine/forwards.csv", "address,targets\nx@pine.example,x@pine.example\n")
+    expect run_command(usual) == CommandResult {
+      stderr: "mailmaps: warning: the forward x@pine.example reaches nobody, "
+        + "so its mail will be refused\n",
+    }
+
+    expect not lines_of("maps/postfix/virtual").any(line => line.contains("x@pine.example"))
+  })
+}
+
 test "a missing file is an error" with scenarios {
   with_example(() => {
     expect run_command("harbor pine --policy nowhere --out maps")
