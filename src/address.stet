@@ -52,8 +52,6 @@ pub fn Address.read(text: Str) -> Address? {
   prove is_one_word(text.lower_ascii()) by {
     parts_are_words(local)
     parts_are_words(domain)
-    cut_is(text, '@')
-    prove is_one_word(text)
   }
 
   Address(text.lower_ascii())
@@ -68,11 +66,7 @@ proof fn parts_are_words(text: [u8]) {
   decreases text.size
 
   spec end = text.find_or_end('.')
-  prove text.parts('.')[0] == text[..end]
-  if end < text.size {
-    prove text.parts('.')[1..] == text[end + 1..].parts('.')
-    parts_are_words(text[end + 1..])
-  }
+  if end < text.size { parts_are_words(text[end + 1..]) }
 }
 
 pub fn read_or_report(text: Str, edit problems: Problems) -> Address? {
@@ -87,7 +81,6 @@ pub fn Domain.address(self, local: Str) -> Address? {
   if local.has('@') { return none }
   address = try Address.read("{local}@{self}")
   prove Text(address) == local.lower_ascii() + "@" + Text(self)
-  proof cut_join(local.lower_ascii(), '@', Text(self))
   address
 }
 

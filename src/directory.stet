@@ -116,9 +116,7 @@ pub fn Directory.new(entries: [Entry]) -> Directory {
     }
   }
 
-  tidied = entries.map(entry => entry.sorted())
-  prove every i in 0..entries.size { are_alike(tidied[i], entries[i]) }
-  Directory.of_unsorted(tidied)
+  Directory.of_unsorted(entries.map(entry => entry.sorted()))
 }
 
 fn Directory.of_unsorted(take entries: List<Entry>) -> Directory {
@@ -140,8 +138,6 @@ fn Directory.of_sorted(entries: [Entry]) -> Directory {
     invariant if problems.messages.is_empty() {
       every done in entries[..at] { directory.entries.get(done.address) == done }
     }
-
-    invariant every _, added in directory.entries { entries.has(added) }
 
     if entry.addresses().first_where(address => directory.owners.has(address)) is some(used) {
       other = directory.entries[directory.owners[used]]

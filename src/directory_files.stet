@@ -145,7 +145,7 @@ pub proof fn row_order_decides_nothing(first: [Entry], second: [Entry], kind: Ki
   spec one = join_rows(first, kind)
   spec other = join_rows(second, kind)
   joined_entries_recur(first, second, one, other, kind)
-  joined_entries_recur(second, first, other, one, kind)
+  joined_entries_recur(second, first, other, one, kind)  // The same holds the other way round.
   distinct_items_permute(one.map(entry => entry.sorted()), other.map(entry => entry.sorted()))
 }
 

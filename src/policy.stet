@@ -164,7 +164,7 @@ pub proof fn policy_order_decides_nothing(first: PolicyFile, second: PolicyFile)
   }
 
   groups_sort_the_same(first.companies, second.companies)
-  groups_sort_the_same(first.mergers, second.mergers)
+  groups_sort_the_same(first.mergers, second.mergers)  // Mergers are sorted as companies are.
   pairs_sort_the_same(first.substitutions, second.substitutions)
   texts_sort_the_same(first.reserved, second.reserved)
 }

@@ -30,10 +30,6 @@ proof fn one_more_line(table: [u8], line: [u8]) {
 
   spec body = table[..table.size - 1]
   prove table == body + ['\n'] + []
-  prove table + line + "\n" == body + ['\n'] + (line + ['\n'] + [])
-  parts_join(body, '\n', [])
-  parts_join(body, '\n', line + ['\n'] + [])
-  parts_join(line, '\n', [])
 }
 
 fn format_table(setting: Str, take rows: List<(Text, Text)>) -> Text {
@@ -46,11 +42,7 @@ fn format_table(setting: Str, take rows: List<(Text, Text)>) -> Text {
   rows.sort()
   heading = "# For Postfix's {setting}. Written by mailmaps."
   var text = "{heading}\n"
-  prove not heading.has('\n')
-  prove text == heading + ['\n'] + []
-  proof parts_join(heading, '\n', [])
   for at, (key, value) in rows {
-    invariant text.bytes.last() == '\n'
     invariant if fits { lines_of(text) == rows[..at].map(row => line_of(row)) }
 
     spec before = text
@@ -145,16 +137,7 @@ pub fn aliases(plan: Plan) -> Text {
 
   rows = alias_rows(plan)
   spec unsorted = rows
-  spec sorted = rows.sorted()
-  prove every row in sorted { fits_on_a_line(row) and unsorted.has(row) }
-  prove every row in unsorted { sorted.has(row) }
-  prove sorted.all_distinct(row => row.0)
-  prove every row in sorted { line_of(row).cut('\t').0 == row.0 } by {
-    cut_join(row.0, '\t', row.1)
-  }
-
   text = format_table("virtual_alias_maps", rows)
-  prove lines_of(text) == sorted.map(row => line_of(row))
   prove every row in unsorted { lines_of(text).has(line_of(row)) }
   text
 }

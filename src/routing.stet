@@ -170,7 +170,6 @@ proof fn member_is_staff_or_outside(plan: Plan, main: Address, member: Address) 
     or (plan.book.holder(member) is none and is_outside(plan.book.policy, member))
 
   prove reach.is_listed(plan.book.directory, member)
-  prove reach.is_recipient(plan.book.directory, member)
 }
 
 proof fn members_mailbox_is_final(plan: Plan, main: Address, member: Address, box: Address) {

@@ -41,16 +41,12 @@ proof fn joined_entries_are_alike(
   require is_joined(one, first, kind), is_joined(other, second, kind)
   claim one.sorted() == other.sorted()
 
-  spec first_rows = first.map(row => row.sorted())
-  spec second_rows = second.map(row => row.sorted())
   prove every address: Address {
     one.aliases.count_of(address) == other.aliases.count_of(address)
       and one.targets().count_of(address) == other.targets().count_of(address)
   } by {
     counts_add_up(first, one.address, address)
     counts_add_up(second, one.address, address)
-    permutation_sum(first_rows, second_rows, row => alias_count(row, one.address, address))
-    permutation_sum(first_rows, second_rows, row => target_count(row, one.address, address))
   }
 
   directory.alike_entries_sort_the_same(one, other)
@@ -74,9 +70,6 @@ proof fn joined_entries_recur(
     others.map(entry => entry.sorted()).has(one)
   }
 
-  permutation_has_same_items(first.map(row => row.sorted()), second.map(row => row.sorted()))
-  prove every row in first { second.map(each => each.sorted()).has(row.sorted()) }
-  prove every row in first { second.any(each => each.address == row.address) }
   prove every one in ones { others.map(entry => entry.sorted()).has(one.sorted()) } by {
     if others.first_where(other => other.address == one.address) is some(other) {
       joined_entries_are_alike(first, second, one, other, kind)
