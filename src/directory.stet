@@ -3,6 +3,8 @@ import time
 import ./address { Address }
 import ./problems { Problems }
 
+part proofs/directory
+
 // Any part of the name may be empty.
 pub data Person { given: Text, middle: Text, family: Text, started: time.Date? }
 
@@ -53,11 +55,6 @@ pub proof fn alike_entries_sort_the_same(first: Entry, second: Entry) {
 
   sorting_forgets_order(first.aliases, second.aliases)
   sorting_forgets_order(first.targets(), second.targets())
-}
-
-proof fn sorting_forgets_order(first: [Address], second: [Address]) {
-  require is_permutation(first, second)
-  claim first.sorted() == second.sorted()
 }
 
 // Whether these are the same entries, but for their order and the order within each.
@@ -176,14 +173,6 @@ pub proof fn order_is_forgotten(first: [Entry], second: [Entry]) {
   claim identical(some(Directory(first)) catch _ { none }, some(Directory(second)) catch _ { none })
 
   sorted_directories_agree(first.map(entry => entry.sorted()), second.map(entry => entry.sorted()))
-}
-
-proof fn sorted_directories_agree(first: [Entry], second: [Entry]) {
-  require is_permutation(first, second)
-  claim identical(
-    some(Directory.of_unsorted(first)) catch _ { none },
-    some(Directory.of_unsorted(second)) catch _ { none },
-  )
 }
 
 // Finds an entry by its main address or by an alias.

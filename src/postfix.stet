@@ -3,6 +3,8 @@ import ./address { Address }
 import ./plan { Plan }
 import ./routing
 
+part proofs/postfix
+
 // Postfix defers mail to an alias with more recipients than this, unless it's set to allow more.
 const default_expansion_limit = 1000
 
@@ -17,19 +19,6 @@ spec fn fits_on_a_line(row: (Text, Text)) -> Bool {
 spec fn lines_of(table: [u8]) -> List<List<u8>> {
   parts = table.parts('\n')[1..]
   if parts.size > 0 and parts[parts.size - 1].is_empty() { parts[..parts.size - 1] } else { parts }
-}
-
-proof fn joining_breaks_no_line(texts: [Text]) {
-  require every text in texts { not text.has('\n') }
-  claim not texts.join(", ").has('\n')
-}
-
-proof fn one_more_line(table: [u8], line: [u8]) {
-  require table.last() == '\n', not line.has('\n')
-  claim lines_of(table + line + "\n") == lines_of(table) + [line]
-
-  spec body = table[..table.size - 1]
-  prove table == body + ['\n'] + []
 }
 
 fn format_table(setting: Str, take rows: List<(Text, Text)>) -> Text {

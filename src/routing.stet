@@ -5,6 +5,8 @@ import ./directory { Entry }
 import ./plan { Plan, is_outside }
 import ./reach
 
+part proofs/routing
+
 // The main addresses of the entries that a holder stands for.
 fn sources(plan: Plan, holder: Holder) -> List<Address> {
   claim every main: Address {
@@ -101,11 +103,6 @@ spec fn are_combined(plan: Plan, first: Address, second: Address) -> Bool {
     or (plan.book.mergers.get(first) is some(name) and plan.book.mergers.get(second) == name)
 }
 
-proof fn entry_holds_its_addresses(plan: Plan, entry: Entry, address: Address) {
-  require answers_to(plan, entry, address)
-  claim plan.book.holder(address) == holder_of(plan.book.mergers, entry.address)
-}
-
 // No stray address is routed, so the rules below cover all mail.
 pub proof fn only_entries_are_routed(plan: Plan, address: Address) {
   require not route(plan, address).is_empty()
@@ -160,28 +157,6 @@ pub proof fn only_a_merger_adds_members(plan: Plan, list: Entry, address: Addres
   claim every source in sources(plan, holder) { are_combined(plan, list.address, source) }
 
   entry_holds_its_addresses(plan, list, address)
-}
-
-// Mail only goes to the staff, and to outsiders whose addresses nobody here holds.
-proof fn member_is_staff_or_outside(plan: Plan, main: Address, member: Address) {
-  require plan.book.directory.entries.has(main)
-  require audience(plan, holder_of(plan.book.mergers, main)).has(member)
-  claim plan.book.directory.entries.get(member)?.role is some(:person(_))
-    or (plan.book.holder(member) is none and is_outside(plan.book.policy, member))
-
-  prove reach.is_listed(plan.book.directory, member)
-}
-
-proof fn members_mailbox_is_final(plan: Plan, main: Address, member: Address, box: Address) {
-  require plan.book.directory.entries.has(main), box == mailbox(plan, member)
-  require audience(plan, holder_of(plan.book.mergers, main)).has(member)
-  claim route(plan, box) == [box]
-    or (route(plan, box).is_empty() and is_outside(plan.book.policy, box))
-
-  member_is_staff_or_outside(plan, main, member)
-  if plan.book.directory.entries.get(member) is some(person) {
-    personal_mail_reaches_just_that_person(plan, person, box)
-  }
 }
 
 // Postfix looks each result up again, so a mailbox that led anywhere else would leak mail.
