@@ -16,10 +16,12 @@
 1. Every old personal address still reaches the same person, and nobody else.
 2. No new address is anyone else's old one.
 3. No two people or lists share a new address, whatever its case, unless they are merged lists.
-4. The order of the input never decides who gets an address.
+4. The order of the input never decides who gets an address, or whether the input is accepted.
 5. A list reaches each of its members, and reaches them once.
-6. A list gains members only by a merger that names it.
-7. A reserved word is never given out.
+6. A list gains members only by a merger that names it, and every declared merger is carried out.
+7. A reserved word is never given out, and nor is an outside member's address.
+8. No mailbox is forwarded further.
+9. The tables, the sheets and the notices agree about where mail goes.
 
 ## Other rules
 - Every address is written in lower case, even an outside one. Addresses are ASCII and unquoted, keep

@@ -56,15 +56,37 @@ sales list, but doesn't gain Pine's salespeople.
 
 ## What's proved
 For every plan that the program makes:
-- Every person and list has a new address. Only merged lists share one, whatever the case.
-- No new address is reserved, or is anyone else's old one.
+- It has all of the input's people, lists, forwards and old addresses, and no others.
+- Every person and list has a new address, in the new domain. Only merged lists share one, whatever
+  the case.
+- No new address is reserved, is anyone else's old one, or is that of an outside member.
+- Every merger in the policy is carried out, and no other lists are merged.
 - Each of a person's addresses, old or new, is routed to their new mailbox and nowhere else.
 - A list or a forward is routed once to each mailbox that it reached through any nesting or loop,
-  and to those of the lists that it's merged with, and to no others. A list is merged only if the
-  policy names it.
-- The same people, lists and forwards in another order give the same plan.
+  and to those of the lists that it's merged with, and to no others. One that no merger names
+  reaches exactly the employees that it reached before.
+- No mailbox is forwarded further. Each is routed only to itself, or is outside the old and new
+  domains and isn't routed at all.
+- After its heading, the alias table has one line for each old or new address that reaches anyone,
+  with that route, and no other line. No address has a space, a comma or a line break, or starts with #.
 
-These are only tested: reading the files (and so the order of a list's rows and members), spelling,
-which pattern and which person wins, that every declared merger is carried out, that no mailbox is
-forwarded further, and writing the tables, sheets and notices. The alias table is compared with an
-independent model on generated companies. The tables haven't been loaded into a real Postfix.
+Order decides neither the plan nor whether there is one. That's proved of each stage by itself:
+- Joining a list's or a forward's rows keeps just their members and aliases. Rows in another order
+  give the same lists and forwards, but for their order.
+- The people, lists and forwards may come in any order, and so may their members and aliases.
+- So may the policy's mergers and their lists, its companies and their domains, its substitutions and
+  its reserved words.
+
+The proofs start from rows and settings that have already been read, and end at the alias table's
+text. They cover the runs that finish, and don't show that good input is accepted.
+
+## What's only tested
+- On generated companies, with all those orders shuffled, the program is compared with an independent
+  model (src/model.tests and src/output.tests). That covers which input is accepted, which pattern
+  and which person wins, the mailbox, domain and sender tables, both sheets, every notice and the
+  warnings about lists that reach nobody.
+- Reading CSV and JSON, turning the settings into a policy, and spelling are part of that comparison,
+  and have examples of their own.
+- Saving the folder is tested with simulated crashes, disk failures and a second run.
+
+The tables haven't been loaded into a real Postfix.

@@ -137,7 +137,7 @@ fn join_group(main: Address, rows: [Entry], kind: Kind) -> Entry {
   }
 }
 
-// Rows in another order, or with their cells in another order, give entries that are as good.
+// Reordering the rows, or the addresses in a cell, only reorders the entries. A plan forgets that.
 pub proof fn row_order_decides_nothing(first: [Entry], second: [Entry], kind: Kind) {
   require are_reordered(first, second)
   claim are_reordered(join_rows(first, kind), join_rows(second, kind))
