@@ -40,3 +40,15 @@ test "a missing column, an empty file and broken CSV are refused" {
     each("", "address,targets\n\"x@a", "address,targets\nx@a,y@a,z@a"),
   ) fails Problems { .. }
 }
+
+test "ditto marks don't make an employee vanish" {
+  text = """
+    address,given,middle,family,started,aliases,department
+    al@a,Al,,Lee,,,Sales
+    ann@a,Ann,,Kay,,,"
+    bo@a,Bo,,Ek,,,"
+    """
+  expect parse(:staff, text) fails Problems {
+    messages: ["line 3: a quote mark joins this row to the next"],
+  }
+}
