@@ -52,3 +52,30 @@ test "ditto marks don't make an employee vanish" {
     messages: ["line 3: a quote mark joins this row to the next"],
   }
 }
+
+// Each has a column that's ignored.
+table sample_file(kind: Kind) -> Str {
+  :staff    => "address,given,middle,family,started,x,aliases\na@a,A,,L,,x,b@a\nc@a,C,,,,,\n"
+  :lists    => "x;address;aliases;members\r\n;l@a;k@a;a@a\r\n\r\nx;l@a;;b@a,c@a\r\n;m@a;;\r\n"
+  :forwards => "address,targets,x\nf@a,a@a,\ng@a,b@a,x\nf@a,c@a,"
+}
+
+test "wherever two stray quotes fall, a file is refused or means what it did" {
+  kind = each(Kind.all)
+  text = sample_file(kind)
+  entries = parse(kind, text)
+  for second in 0..=text.size {
+    for first in 0..=second {
+      damaged = [text[..first], text[first..second], text[second..]].join("\"")
+      found = parse(kind, damaged) catch Problems(_) { continue }
+      expect (damaged, found) == (damaged, entries)
+    }
+  }
+}
+
+test "a cell of addresses, or a note, may take several lines" {
+  targets = each("a@a\nb@a\nc@a", "a@a,\nb@a,\nc@a", "a@a, b@a,\r\nc@a", "\na@a b@a c@a\n")
+  note = each("", "Ask ann@a,\nor else bo@a", "1 High St,\nLeeds, UK")
+  expect parse(:forwards, "address,targets,note\nf@a,\"{targets}\",\"{note}\"\n")
+    == [forward("f@a", "a@a b@a c@a")]
+}
