@@ -73,13 +73,25 @@ fn ForwardRow.entry(self) -> Entry {
   Entry { address: read_address(@address), role: :forward(read_addresses(@targets)) }
 }
 
+fn may_hide_rows(cells: [Text]) -> Bool { cells.any(cell => cell.has('\n') and cell.has('@')) }
+
+// CSV reads all that's between two stray quotes, such as ditto marks, as one cell. A cell may
+// really have several lines, so this is only true if each line would be a whole row by itself.
+fn hides_rows(cells: [Text], separator: csv.Separator) -> Bool {
+  if not may_hide_rows(cells) { return false }
+  outline = cells.map(cell => if cell.has('\n') { copy cell } else { "" }).join("{Char(separator)}")
+  lines = outline.lines().filter(line => line != "")
+  lines.size > 1 and lines.all(line => line.split(separator).count() == cells.size)
+}
+
 fn read_rows<Row: csv.Csv + Owned>(
   text: Str,
   to_entry: fn(Row) -> Entry fails BadCell,
 ) -> List<Entry> {
   // Only the header tells which separator it is, since a cell of addresses may hold either.
-  var reader = csv.named_reader(text, csv.guess_separator(text.trim_start().cut('\n').0))
-  var problems = Problems {}
+  separator = csv.guess_separator(text.trim_start().cut('\n').0)
+  var reader = csv.named_reader(text, separator), problems = Problems {}
+  if may_hide_rows(reader.names) { problems.add("a quote mark joins the header to a row") }
   reader.rename_columns(name => name.trim().lower_ascii())
   for column in csv.column_names<Row>() {
     if not reader.names.has(column) { problems.add("there's no column named {column}") }
@@ -90,6 +102,11 @@ fn read_rows<Row: csv.Csv + Owned>(
   var entries = List<Entry>()
   while reader.next() {
     if reader.row.all(cell => cell.is_blank()) { continue }
+    if hides_rows(reader.row, separator) {
+      problems.add("line {reader.line}: a quote mark joins this row to the next")
+      continue
+    }
+
     row = reader.decode<Row>(csv.RecordOptions { trim_cells: true })
     entries.push(to_entry(row)) catch e { problems.add("line {reader.line}: {e.reason}") }
   }
