@@ -79,3 +79,9 @@ test "a cell of addresses, or a note, may take several lines" {
   expect parse(:forwards, "address,targets,note\nf@a,\"{targets}\",\"{note}\"\n")
     == [forward("f@a", "a@a b@a c@a")]
 }
+
+test "members who spill into the next columns aren't dropped" {
+  expect parse(:lists, "address,aliases,members,,\nl@a,,ann@a,bo@a,cy@a\n") fails Problems {
+    messages: [`line 2: "bo@a" is in a column with no heading`],
+  }
+}
