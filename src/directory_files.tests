@@ -85,3 +85,22 @@ test "members who spill into the next columns aren't dropped" {
     messages: [`line 2: "bo@a" is in a column with no heading`],
   }
 }
+
+test "a column with no heading may hold anything but an address" {
+  kind = each(Kind.all)
+  (heading, is_first) = (each("", " "), each(true, false))
+  separator = if kind == :lists { ";" } else { "," }
+  for cell in ["", "7", "z@a"] {
+    var text = ""
+    for at, line in sample_file(kind).lines().filter(line => line != "") {
+      extra = if at == 0 { heading } else { cell }
+      text.add(if is_first { "{extra}{separator}{line}\n" } else { "{line}{separator}{extra}\n" })
+    }
+
+    if cell == "z@a" {
+      expect parse(kind, text) fails Problems { .. }
+    } else {
+      expect parse(kind, text) == parse(kind, sample_file(kind))
+    }
+  }
+}
