@@ -12,7 +12,8 @@ mistakes in the input, 2 for a wrong option or an unreadable file, and 3 if the 
 
 ## The directories
 Each company has a folder with three UTF-8 CSV files, as in [example/](example). Every file and
-column has to be there, though a file may have no rows. Other columns are ignored.
+column has to be there, though a file may have no rows. Other columns are ignored, but an address
+in one with no heading is refused.
 
 | File | Columns |
 |-|-|

@@ -107,6 +107,13 @@ fn read_rows<Row: csv.Csv + Owned>(
       continue
     }
 
+    for at, cell in reader.row {
+      if reader.names[at] == "" and cell.has('@') {
+        problems.add("line {reader.line}: \"{cell}\" is in a column with no heading")
+        break
+      }
+    }
+
     row = reader.decode<Row>(csv.RecordOptions { trim_cells: true })
     entries.push(to_entry(row)) catch e { problems.add("line {reader.line}: {e.reason}") }
   }
