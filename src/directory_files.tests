@@ -104,3 +104,8 @@ test "a column with no heading may hold anything but an address" {
     }
   }
 }
+
+test "a heading that wraps doesn't hide the separator" {
+  expect parse(:forwards, "\"Cost\ncenter\";address;targets\n7;desk@a;ann@a\n")
+    == [forward("desk@a", "ann@a")]
+}
