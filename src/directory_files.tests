@@ -109,3 +109,12 @@ test "a heading that wraps doesn't hide the separator" {
   expect parse(:forwards, "\"Cost\ncenter\";address;targets\n7;desk@a;ann@a\n")
     == [forward("desk@a", "ann@a")]
 }
+
+test "a file is read with any separator, whatever its other columns are called" (name: Text) {
+  separator = csv.Separator(each(',', ';', '\t', '|'))
+  heading = each("x", "x\ny", "x,address,y,z", "x;address;y;z", "x|y|z|") + name.replace("@", "")
+  var sheet = csv.Writer.for_programs(separator)
+  sheet.write_row([heading, "Address", "Targets"])
+  sheet.write_row(["", "f@a", "a@a,b@a;c@a"])
+  expect parse(:forwards, sheet.take_text()) == [forward("f@a", "a@a b@a c@a")]
+}
