@@ -27,7 +27,9 @@
 - Every address is written in lower case, even an outside one. Addresses are ASCII and unquoted, keep
   to SMTP's lengths, and don't start with #.
 - A cell may have several lines, but the file is refused if each of them would be a whole row, as
-  happens when stray quotes join rows together.
+  happens when stray quotes join rows together. So is a heading with both a line break and an @.
+- Columns are separated by commas, semicolons, tabs or bars. No two may have the same heading, in
+  any case, even if they're ignored.
 - An old address belongs to one person, list or forward, in a domain of the policy's companies.
 - A member or a target that's in an old domain or the new one, but in neither directory, is refused.
 - A forward keeps its old address, gets no new one, and can't be merged. It isn't its target's own

@@ -8,6 +8,8 @@ import ./problems { Problems }
 
 part proofs/directory_files
 
+const separators: List<csv.Separator> = [',', ';', '\t', '|']
+
 pub type Kind = staff | lists | forwards
 
 // Every column is required, so that a misspelled heading can't silently lose addresses.
@@ -73,6 +75,20 @@ fn ForwardRow.entry(self) -> Entry {
   Entry { address: read_address(@address), role: :forward(read_addresses(@targets)) }
 }
 
+fn column_name(heading: Str) -> Text { heading.trim().lower_ascii() }
+
+// The separator with which the header has the most of `columns`. Counting separators wouldn't do,
+// since a cell of addresses or another column's heading may hold any number of them.
+fn find_separator(text: Str, columns: [Text]) -> csv.Separator {
+  separators.max_by(separator => {
+    var reader = csv.reader(text, separator)
+    _ = reader.next() catch _ { return (0, false) }
+    names = reader.row.map(heading => column_name(heading))
+    first_row_fits = (reader.next() catch _ { false }) and reader.row.size == names.size
+    (columns.count(column => names.has(column)), first_row_fits)
+  }) else panic("there are separators to try")
+}
+
 fn may_hide_rows(cells: [Text]) -> Bool { cells.any(cell => cell.has('\n') and cell.has('@')) }
 
 // CSV reads all that's between two stray quotes, such as ditto marks, as one cell. A cell may
@@ -88,12 +104,12 @@ fn read_rows<Row: csv.Csv + Owned>(
   text: Str,
   to_entry: fn(Row) -> Entry fails BadCell,
 ) -> List<Entry> {
-  // Only the header tells which separator it is, since a cell of addresses may hold either.
-  separator = csv.guess_separator(text.trim_start().cut('\n').0)
+  columns = csv.column_names<Row>()
+  separator = find_separator(text, columns)
   var reader = csv.named_reader(text, separator), problems = Problems {}
   if may_hide_rows(reader.names) { problems.add("a quote mark joins the header to a row") }
-  reader.rename_columns(name => name.trim().lower_ascii())
-  for column in csv.column_names<Row>() {
+  reader.rename_columns(heading => column_name(heading))
+  for column in columns {
     if not reader.names.has(column) { problems.add("there's no column named {column}") }
   }
 

@@ -112,7 +112,8 @@ test "a heading that wraps doesn't hide the separator" {
 
 test "a file is read with any separator, whatever its other columns are called" (name: Text) {
   separator = csv.Separator(each(',', ';', '\t', '|'))
-  heading = each("x", "x\ny", "x,address,y,z", "x;address;y;z", "x|y|z|") + name.replace("@", "")
+  start = each("x", "x\ny", "x,address,y,z", "x;address;y;z", "x|y|z|", ";address;targets;address;")
+  heading = start + name.replace("@", "")
   var sheet = csv.Writer.for_programs(separator)
   sheet.write_row([heading, "Address", "Targets"])
   sheet.write_row(["", "f@a", "a@a,b@a;c@a"])
