@@ -48,3 +48,7 @@ test "any name is spelled plainly or refused" (name: Text) {
   spelled = spell(name) catch UnknownLetter(_) { return }
   expect is_plain(spelled)
 }
+
+test "a substitution for sigma applies at the end of a name too" {
+  expect spell(each("ΟΣ", "Ος"), [("Ο", "o"), ("Σ", "s")]) == "os"
+}
