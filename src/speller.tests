@@ -52,3 +52,15 @@ test "any name is spelled plainly or refused" (name: Text) {
 test "a substitution for sigma applies at the end of a name too" {
   expect spell(each("ΟΣ", "Ος"), [("Ο", "o"), ("Σ", "s")]) == "os"
 }
+
+test "a substitution applies in either case, wherever its letters stand in a name" {
+  for code in 0x80..0x530 {  // The Latin, Greek and Cyrillic letters.
+    capital = "{Char.of(u32(code)) else panic("it's below the surrogates")}"
+    small = unicode.lower(capital)
+    if small == capital { continue }
+    for key in [capital + capital, capital + small, small + small] {
+      name = "{capital}{small}x{small}{small}x{capital}{capital}"
+      expect spell(name, [(key, "q")]) == "qxqxq"
+    }
+  }
+}
