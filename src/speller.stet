@@ -14,7 +14,8 @@ pub fn is_plain(text: Str) -> Bool {
   text.bytes.all(byte => byte is 'a'..='z' | '0'..='9' or separators.has(byte))
 }
 
-fn normalize(text: Str) -> Text { unicode.nfc(unicode.lower(text)) }
+// Lowering alone would keep ς apart from σ, and folding alone would leave İ a capital.
+fn normalize(text: Str) -> Text { unicode.fold_simple(unicode.nfc(unicode.lower(text))) }
 
 pub fn Speller.new(written: Map<Text, Text>, edit problems: Problems) -> Speller {
   var speller = Speller { substitutions: Map(), longest_key: 0 }
