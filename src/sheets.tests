@@ -37,3 +37,11 @@ test "the sheet of lists shows whom each one gains" {
     "sales@b|sales@new|x@out||(outside)|added by merger",
   ]
 }
+
+test "a collision over a number is explained too" {
+  plan = Plan([person("ak@a", "Ann Kay"), person("al@a", "Ann Lee")], policy_with(`{given}{n}`))
+  expect rows(new_addresses(plan)) == [
+    "ak@a|ann2@new|person|Ann Kay|Ash|",
+    "al@a|ann3@new|person|Ann Lee|Ash|ann2@new went to another person or list",
+  ]
+}
