@@ -49,6 +49,8 @@ pub fn Model.new(world: World) -> Model {
 
   var collisions = Map<Int, Text>()
   for (_, _, slot, locals) in wishes.sorted() {
+    is_numbered = locals.size > 1
+    if world.numbers_everyone and not is_numbered { continue }
     for local in locals {
       if given.has(slot) { break }
       address = "{local}@{world.domain()}"

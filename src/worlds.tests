@@ -29,7 +29,8 @@ pub type Use =
   | list(List<Slot>, MergerName?)
   | forward(List<Slot>)
 
-pub data World { slots: [Use; 8], keeps_domain: Bool, reserves_bo: Bool }
+// With `numbers_everyone`, the policy has only its numbered patterns.
+pub data World { slots: [Use; 8], keeps_domain: Bool, reserves_bo: Bool, numbers_everyone: Bool }
 
 pub fn World.domain(self) -> Text {
   if @keeps_domain { "a" } else { "new" }
@@ -78,6 +79,10 @@ fn json_object(take members: List<Text>, edit rng: Rng) -> Text {
   "\{{shuffled(members, edit rng).join(", ")}}"
 }
 
+fn World.patterns(self, usual: List<Text>) -> Text {
+  json.encode(usual.filter(pattern => pattern.contains(`{n}`) or not @numbers_everyone))
+}
+
 fn World.policy_text(self, edit rng: Rng) -> Text {
   var mergers = Map<Text, List<Text>>()
   for slot in shuffled(every_slot(), edit rng) {
@@ -94,8 +99,8 @@ fn World.policy_text(self, edit rng: Rng) -> Text {
     "\"substitutions\": {substitutions}",
     "\"reserved\": {if @reserves_bo { `["bo"]` } else { "[]" }}",
     "\"mergers\": {json.encode(mergers)}",
-    `"person_patterns": ["{given}", "{given}.{company}", "{given}{n}"]`,
-    `"list_patterns": ["{list}", "{list}{n}"]`,
+    `"person_patterns": ` + @patterns([`{given}`, `{given}.{company}`, `{given}{n}`]),
+    `"list_patterns": ` + @patterns([`{list}`, `{list}{n}`]),
   ]
   json_object(settings, edit rng)
 }
