@@ -2,7 +2,7 @@
 import ./address { Address }
 import ./address_book { AddressBook, Holder, Obstacle, needs_own_address }
 import ./directory { Entry }
-import ./pattern { NamePart, Pattern }
+import ./pattern { Choice, NamePart, Pattern }
 import ./policy { Policy }
 import ./problems { Problems }
 
@@ -92,6 +92,13 @@ fn Series.give_lowest(edit self, edit book: AddressBook, holder: Holder, before:
   }
 }
 
+fn first_offer(choice: Choice) -> Text {
+  match choice {
+    :exact(local) => local
+    :numbered(before, after) => "{before}{first_number}{after}"
+  }
+}
+
 // Everyone tries a pattern before anyone tries the next, so that a fallback never takes another
 // applicant's first choice.
 fn give_by_patterns(
@@ -106,17 +113,13 @@ fn give_by_patterns(
   for pattern in patterns {
     for applicant in applicants {
       if book.new_addresses.has(applicant.holder) { continue }
-      match pattern.fill(applicant.name) else continue {
-        :exact(local) => {
-          wanted = book.policy.domain.address(local) else continue
-          if book.give(applicant.holder, wanted) is some(obstacle) {
-            _ = collisions.get_or_insert(applicant.holder, Collision { wanted, obstacle })
-          }
-        }
-        :numbered(before, after) => {
-          edit numbers = series.get_or_insert((before, after), Series {})
-          numbers.give_lowest(edit book, applicant.holder, before, after)
-        }
+      choice = pattern.fill(applicant.name) else continue
+      wanted = book.policy.domain.address(first_offer(choice)) else continue
+      obstacle = book.give(applicant.holder, wanted) else continue
+      _ = collisions.get_or_insert(applicant.holder, Collision { wanted, obstacle })
+      if choice is :numbered(before, after) {
+        edit numbers = series.get_or_insert((before, after), Series {})
+        numbers.give_lowest(edit book, applicant.holder, before, after)
       }
     }
   }
