@@ -119,3 +119,12 @@ test "a file is read with any separator, whatever its other columns are called" 
   sheet.write_row(["", "f@a", "a@a,b@a;c@a"])
   expect parse(:forwards, sheet.take_text()) == [forward("f@a", "a@a b@a c@a")]
 }
+
+test "broken CSV doesn't hide the mistakes above it" {
+  expect parse(:forwards, "address,targets\nf,\ng@a,,\n") fails Problems {
+    messages: [
+      `line 2: "f" isn't a mail address`,
+      "a row has a different number of cells than the header, on line 3",
+    ],
+  }
+}
