@@ -128,3 +128,13 @@ test "broken CSV doesn't hide the mistakes above it" {
     ],
   }
 }
+
+fn first_mistake(kind: Kind, text: Str) -> Text? {
+  _ = parse(kind, text) catch found { return found.messages.first() }
+  none
+}
+
+test "a bad row is reported, whatever follows it" (rest: Text) {
+  expect first_mistake(:forwards, "address,targets\nf,\n{rest}")
+    == `line 2: "f" isn't a mail address`
+}
