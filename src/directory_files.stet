@@ -100,6 +100,14 @@ fn hides_rows(cells: [Text], separator: csv.Separator) -> Bool {
   lines.size > 1 and lines.all(line => line.split(separator).count() == cells.size)
 }
 
+// Nothing after broken CSV can be read, so that's the file's last problem.
+fn next_row(edit reader: csv.Reader, edit problems: Problems) -> Bool {
+  reader.next() catch e {
+    problems.add("{e}")
+    false
+  }
+}
+
 fn read_rows<Row: csv.Csv + Owned>(
   text: Str,
   to_entry: fn(Row) -> Entry fails BadCell,
@@ -116,7 +124,7 @@ fn read_rows<Row: csv.Csv + Owned>(
   problems.fail_if_any()
 
   var entries = List<Entry>()
-  while reader.next() {
+  while next_row(edit reader, edit problems) {
     if reader.row.all(cell => cell.is_blank()) { continue }
     if hides_rows(reader.row, separator) {
       problems.add("line {reader.line}: a quote mark joins this row to the next")
