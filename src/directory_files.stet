@@ -100,6 +100,18 @@ fn hides_rows(cells: [Text], separator: csv.Separator) -> Bool {
   lines.size > 1 and lines.all(line => line.split(separator).count() == cells.size)
 }
 
+// Why some of a row's addresses would never be read, if that's so.
+fn misplaced_cells(reader: csv.Reader, separator: csv.Separator) -> Text? {
+  if hides_rows(reader.row, separator) { return "a quote mark joins this row to the next" }
+  for at, cell in reader.row {
+    if reader.names[at] == "" and cell.has('@') {
+      return "\"{cell}\" is in a column with no heading"
+    }
+  }
+
+  none
+}
+
 // Nothing after broken CSV can be read, so that's the file's last problem.
 fn next_row(edit reader: csv.Reader, edit problems: Problems) -> Bool {
   reader.next() catch e {
@@ -126,16 +138,9 @@ fn read_rows<Row: csv.Csv + Owned>(
   var entries = List<Entry>()
   while next_row(edit reader, edit problems) {
     if reader.row.all(cell => cell.is_blank()) { continue }
-    if hides_rows(reader.row, separator) {
-      problems.add("line {reader.line}: a quote mark joins this row to the next")
+    if misplaced_cells(reader, separator) is some(reason) {
+      problems.add("line {reader.line}: {reason}")
       continue
-    }
-
-    for at, cell in reader.row {
-      if reader.names[at] == "" and cell.has('@') {
-        problems.add("line {reader.line}: \"{cell}\" is in a column with no heading")
-        break
-      }
     }
 
     row = reader.decode<Row>(csv.RecordOptions { trim_cells: true })
