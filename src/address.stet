@@ -77,6 +77,7 @@ pub fn read_or_report(text: Str, edit problems: Problems) -> Address? {
 
 pub fn Domain.address(self, local: Str) -> Address? {
   claim if result is some(address) { address.domain() == self }
+  claim if result is some(address) { Text(address) == local.lower_ascii() + "@" + Text(self) }
 
   if local.has('@') { return none }
   address = try Address.read("{local}@{self}")

@@ -49,9 +49,20 @@ fn read_companies(written: Map<Text, List<Text>>, edit problems: Problems) -> Ma
   companies
 }
 
+// Whether each word, in the new domain, is one of the reserved addresses.
+spec fn are_reserved(words: [Text], domain: Domain, reserved: Set<Address>) -> Bool {
+  every word in words {
+    domain.address(word) is some(address) and reserved.has(address)
+  }
+}
+
 fn read_reserved(words: [Text], domain: Domain, edit problems: Problems) -> Set<Address> {
+  claim if problems.messages.is_empty() { are_reserved(words, domain, result) }
+
   var reserved = Set<Address>()
-  for word in words {
+  for at, word in words {
+    invariant if problems.messages.is_empty() { are_reserved(words[..at], domain, reserved) }
+
     match domain.address(word) {
       some(address) => reserved.add(address)
       none => problems.add("the reserved word \"{word}\" can't stand before an @")
@@ -96,6 +107,8 @@ fn read_mergers(
 }
 
 fn Policy.of_sorted(file: PolicyFile) -> Policy {
+  claim if succeeds { are_reserved(file.reserved, result.domain, result.reserved) }
+
   domain = Domain.read(file.domain)
     else fail Problems { messages: ["\"{file.domain}\" isn't a domain"] }
 
@@ -124,6 +137,8 @@ fn sorted_pairs(pairs: Map<Text, Text>) -> List<(Text, Text)> {
 
 // Only the patterns' order means anything, so every other order in the file is forgotten here.
 fn Policy.of_file(file: PolicyFile) -> Policy {
+  claim if succeeds { are_reserved(file.reserved, result.domain, result.reserved) }
+
   Policy.of_sorted(PolicyFile {
     ..file,
     companies: Map.of_pairs(sorted_groups(file.companies)),
