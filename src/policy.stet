@@ -84,15 +84,68 @@ fn read_patterns(sources: [Text], subject: Subject, edit problems: Problems) -> 
   patterns
 }
 
+// Whether `lists` has each address that's written, and no others.
+spec fn are_same_lists(written: [Text], lists: [Address]) -> Bool {
+  (every text in written {
+    any list in lists { Text(list) == text.lower_ascii() }
+  })
+    and every list in lists {
+      any text in written { Text(list) == text.lower_ascii() }
+    }
+}
+
+// Whether `mergers` has each merger that's written, with just its lists, and no others.
+spec fn are_same_mergers(
+  written: Map<Text, List<Text>>,
+  domain: Domain,
+  mergers: Map<Address, List<Address>>,
+) -> Bool {
+  (every merged, _ in mergers {
+    any name, _ in written { domain.address(name) == merged }
+  }) and every name, texts in written { has_merger(mergers, domain.address(name), texts) }
+}
+
+spec fn has_merger(mergers: Map<Address, List<Address>>, name: Address?, written: [Text]) -> Bool {
+  name is some(merged) and mergers.get(merged) is some(lists) and are_same_lists(written, lists)
+}
+
+fn read_lists(written: [Text], edit problems: Problems) -> List<Address> {
+  claim if problems.messages.is_empty() {
+    (old problems).messages.is_empty() and are_same_lists(written, result)
+  }
+
+  var lists = List<Address>()
+  for at, text in written {
+    invariant if problems.messages.is_empty() {
+      (old problems).messages.is_empty() and are_same_lists(written[..at], lists)
+    }
+
+    lists.push(address.read_or_report(text, edit problems) else continue)
+  }
+
+  lists
+}
+
 fn read_mergers(
   written: Map<Text, List<Text>>,
   domain: Domain,
   edit problems: Problems,
 ) -> Map<Address, List<Address>> {
   claim every name, _ in result { name.domain() == domain }
+  claim if problems.messages.is_empty() { are_same_mergers(written, domain, result) }
 
   var mergers = Map<Address, List<Address>>()
   for name, lists in written {
+    invariant every merged, _ in mergers {
+      any done, _ in written { domain.address(done) == merged }
+    }
+
+    invariant if problems.messages.is_empty() {
+      every done, texts in written {
+        _rest.has(done) or has_merger(mergers, domain.address(done), texts)
+      }
+    }
+
     merged = domain.address(name) else {
       problems.add("the merger's name \"{name}\" can't stand before an @")
       continue
@@ -100,7 +153,7 @@ fn read_mergers(
 
     if mergers.has(merged) { problems.add("two mergers are named {merged}") }
     if lists.is_empty() { problems.add("the merger {merged} has no lists") }
-    mergers[merged] = lists.filter_map(text => address.read_or_report(text, edit problems))
+    mergers[merged] = read_lists(lists, edit problems)
   }
 
   mergers
@@ -108,6 +161,9 @@ fn read_mergers(
 
 fn Policy.of_sorted(file: PolicyFile) -> Policy {
   claim if succeeds { are_reserved(file.reserved, result.domain, result.reserved) }
+  claim if succeeds {
+    are_same_mergers(file.mergers, result.domain, result.mergers)
+  }
 
   domain = Domain.read(file.domain)
     else fail Problems { messages: ["\"{file.domain}\" isn't a domain"] }
@@ -138,14 +194,20 @@ fn sorted_pairs(pairs: Map<Text, Text>) -> List<(Text, Text)> {
 // Only the patterns' order means anything, so every other order in the file is forgotten here.
 fn Policy.of_file(file: PolicyFile) -> Policy {
   claim if succeeds { are_reserved(file.reserved, result.domain, result.reserved) }
+  claim if succeeds {
+    are_same_mergers(file.mergers, result.domain, result.mergers)
+  }
 
-  Policy.of_sorted(PolicyFile {
+  policy = Policy.of_sorted(PolicyFile {
     ..file,
     companies: Map.of_pairs(sorted_groups(file.companies)),
     substitutions: Map.of_pairs(sorted_pairs(file.substitutions)),
     reserved: file.reserved.sorted(),
     mergers: Map.of_pairs(sorted_groups(file.mergers)),
   })
+
+  proof sorting_keeps_mergers(file.mergers, policy)
+  policy
 }
 
 pub fn Policy.read(text: Str) -> Policy {

@@ -1,4 +1,4 @@
-// Why sorting a policy's settings forgets their order.
+// Why sorting a policy's settings forgets their order, and nothing else.
 part of policy
 
 proof fn texts_sort_the_same(first: [Text], second: [Text]) {
@@ -28,5 +28,35 @@ proof fn groups_sort_the_same(first: Map<Text, List<Text>>, second: Map<Text, Li
   keys_sort_the_same(first.keys(), second.keys())
   prove every name, items in first { items.sorted() == second[name].sorted() } by {
     texts_sort_the_same(items, second[name])
+  }
+}
+
+proof fn sorting_keeps_groups(groups: Map<Text, List<Text>>) {
+  spec sorted = Map.of_pairs(sorted_groups(groups))
+  claim every name, _ in sorted { groups.has(name) }
+  claim every name, items in groups { sorted.get(name) == items.sorted() }
+
+  prove every name, items in groups { sorted_groups(groups).has((name, items.sorted())) }
+}
+
+proof fn sorting_keeps_lists(written: [Text], lists: [Address]) {
+  require are_same_lists(written.sorted(), lists)
+  claim are_same_lists(written, lists)
+
+  prove every text: Text { written.sorted().has(text) == written.has(text) }
+}
+
+proof fn sorting_keeps_mergers(written: Map<Text, List<Text>>, policy: Policy) {
+  require are_same_mergers(Map.of_pairs(sorted_groups(written)), policy.domain, policy.mergers)
+  claim are_same_mergers(written, policy.domain, policy.mergers)
+
+  sorting_keeps_groups(written)
+  prove every name, texts in written {
+    has_merger(policy.mergers, policy.domain.address(name), texts)
+  } by {
+    prove has_merger(policy.mergers, policy.domain.address(name), texts.sorted())
+    if policy.domain.address(name) is some(merged) {
+      sorting_keeps_lists(texts, policy.mergers[merged])
+    }
   }
 }
