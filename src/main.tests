@@ -24,6 +24,18 @@ test "the example's addresses are routed" with scenarios {
   })
 }
 
+test "the other tables and both sheets are saved" with scenarios {
+  with_example(() => {
+    expect run_command(usual) == CommandResult {}
+    dewi = "dewi@harborpine.example"
+    expect lines_of("maps/postfix/domains").has("pinelabs.example\tOK")
+    expect lines_of("maps/postfix/mailboxes").has("{dewi}\tharborpine.example/dewi/")
+    expect lines_of("maps/postfix/sender_canonical").has("dewi@pine.example\t{dewi}")
+    expect lines_of("maps/addresses.csv").count(line => line.contains(dewi)) == 1
+    expect lines_of("maps/list_reach.csv").count(line => line.contains(dewi)) == 3
+  })
+}
+
 test "mistakes in several files are reported together, and nothing is written" with scenarios {
   with_example(() => {
     write_file("harbor/lists.csv", "address,members\n")

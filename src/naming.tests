@@ -25,6 +25,17 @@ test "the earliest start wins, then the first old address, and the rest use late
   expect names(entries, policy_with(usual)) == "ann.lee4 ann.m.lee ann.lee2 ann.lee ann.lee3"
 }
 
+test "a month or a day is enough to win" {
+  (earlier, later) = each(("2019-03-30", "2019-03-31"), ("2019-03-31", "2019-04-01"))
+  entries = [person("a@a", "Ann Lee", later), person("b@a", "Ann Lee", earlier)]
+  expect names(entries, policy_with(usual)) == "ann.lee2 ann.lee"
+}
+
+test "someone who had several numbers keeps the lowest" {
+  entries = [person("a@a", "Ann"), person("b@a", "Ann"), person("c@a ann3@a ann4@a", "Ann")]
+  expect names(entries, policy_with(`{given}{n}`, "a")) == "ann2 ann5 ann3"
+}
+
 test "a fallback doesn't take a junior colleague's first choice" {
   entries = [person("a@a", "Al Lee"), person("b@a", "Ann Bo Lee"), person("c@a", "Al Blee")]
   expect names(entries, policy_with(`{g}{family} {g}{m}{family} {given}`)) == "alee ann ablee"

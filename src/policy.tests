@@ -10,6 +10,11 @@ test "reserved words and mergers become addresses in the new domain" {
   expect policy.list_patterns[0].source == `{list}`
 }
 
+test "a company keeps all of its domains" {
+  policy = Policy.read(smallest.replace(`["A"]`, `["d", "B", "c", "a"]`) + "}")
+  expect policy.companies.get(each("a", "b", "c", "d")) == "Ash"
+}
+
 test "a misspelled setting is refused" {
   expect Policy.read(smallest + `, "reserverd": ["root"]}`) fails Problems { .. }
 }

@@ -30,6 +30,12 @@ test "the other tables have each domain, mailbox and changed sender once" {
   expect senders(plan).lines()[1..] == ["bek@b\tbo@a", "lee@a\tann@a"]
 }
 
+test "people whose addresses differ only in a separator have their own mail folders" {
+  entries = [person("a@a", "Li-An"), person("b@a", "Li.An"), person("c@a", "Li_An")]
+  expect mailboxes(Plan(entries, policy_with(`{given}`))).lines()[1..]
+    == ["li-an@new\tnew/li-an/", "li.an@new\tnew/li.an/", "li_an@new\tnew/li_an/"]
+}
+
 test "an empty list gets a warning" {
   expect warnings(sample_plan()) == ["the list idle@b reaches nobody, so its mail will be refused"]
 }
