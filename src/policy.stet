@@ -60,9 +60,7 @@ fn read_reserved(words: [Text], domain: Domain, edit problems: Problems) -> Set<
   claim if problems.messages.is_empty() { are_reserved(words, domain, result) }
 
   var reserved = Set<Address>()
-  for at, word in words {
-    invariant if problems.messages.is_empty() { are_reserved(words[..at], domain, reserved) }
-
+  for word in words {
     match domain.address(word) {
       some(address) => reserved.add(address)
       none => problems.add("the reserved word \"{word}\" can't stand before an @")
@@ -115,11 +113,7 @@ fn read_lists(written: [Text], edit problems: Problems) -> List<Address> {
   }
 
   var lists = List<Address>()
-  for at, text in written {
-    invariant if problems.messages.is_empty() {
-      (old problems).messages.is_empty() and are_same_lists(written[..at], lists)
-    }
-
+  for text in written {
     lists.push(address.read_or_report(text, edit problems) else continue)
   }
 

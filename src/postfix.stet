@@ -36,7 +36,6 @@ fn format_table(setting: Str, take rows: List<(Text, Text)>) -> Text {
 
     spec before = text
     text.add("{key}\t{value}\n")
-    prove text == before + line_of(rows[at]) + "\n"
     proof if fits { one_more_line(before, line_of(rows[at])) }
   }
 

@@ -39,13 +39,6 @@ proof fn sorting_keeps_groups(groups: Map<Text, List<Text>>) {
   prove every name, items in groups { sorted_groups(groups).has((name, items.sorted())) }
 }
 
-proof fn sorting_keeps_lists(written: [Text], lists: [Address]) {
-  require are_same_lists(written.sorted(), lists)
-  claim are_same_lists(written, lists)
-
-  prove every text: Text { written.sorted().has(text) == written.has(text) }
-}
-
 proof fn sorting_keeps_mergers(written: Map<Text, List<Text>>, policy: Policy) {
   require are_same_mergers(Map.of_pairs(sorted_groups(written)), policy.domain, policy.mergers)
   claim are_same_mergers(written, policy.domain, policy.mergers)
@@ -55,8 +48,5 @@ proof fn sorting_keeps_mergers(written: Map<Text, List<Text>>, policy: Policy) {
     has_merger(policy.mergers, policy.domain.address(name), texts)
   } by {
     prove has_merger(policy.mergers, policy.domain.address(name), texts.sorted())
-    if policy.domain.address(name) is some(merged) {
-      sorting_keeps_lists(texts, policy.mergers[merged])
-    }
   }
 }
