@@ -11,6 +11,13 @@
   addresses are compared. So that rule matters when the new domain is one of the old ones.
 - **May a person's own address also be a forward?** Here it's refused, since it leaves open whom the
   address should still reach.
+- **Who gets postmaster@ and abuse@ in the new domain?** Here nobody does if they're reserved, so that
+  mail bounces with no warning. For now, list the new domain under a company and add forwards. The
+  alternative is to let a merger or a forward take a reserved word.
+- **Should an outside address keep its capitals?** Here Bob@Out becomes bob@out, so that nobody is
+  reached twice. SMTP lets an outside server tell the two apart, though few do.
+- **Should a second run keep the addresses that the first gave out?** Here a run knows nothing of
+  earlier runs, so adding a person may give them an address that a namesake was already told of.
 
 ## Rules that must always hold
 1. Every old personal address still reaches the same person, and nobody else.
@@ -36,10 +43,11 @@
   address, so to let someone keep such an address as their new one, list it as their alias.
 - A list can be in one merger. A merger's name can't be reserved, or be anyone else's old address.
 - A reserved word matches all that stands before the @, in any case.
-- The longest substitution wins, case is ignored, and a result isn't substituted again.
+- The longest substitution wins, case is ignored, and a result isn't substituted again. A letter
+  only matches with the same accents, so ǚ isn't spelled as ü is, and ί needs its own substitution.
+- A list's name is spelled as a person's is, so r&d@old becomes rd@new.
 - A name keeps . _ and - between its letters. Spaces and other punctuation are dropped.
 - A pattern is skipped if the name lacks a part that it uses, or the address would be invalid or too
   long. If no pattern suits someone, nothing is written.
 - A list or a forward that reaches nobody is left out of the alias table, with a warning. One that
   reaches more than Postfix's default limit of 1,000 also gets a warning.
-- A run knows nothing of earlier runs, so adding a person may change a namesake's new address.

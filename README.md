@@ -60,7 +60,7 @@ For every plan that the program makes:
 - It has all of the input's people, lists, forwards and old addresses, and no others.
 - Every person and list has a new address, in the new domain. Only merged lists share one, whatever
   the case.
-- No new address is reserved, is anyone else's old one, or is that of an outside member.
+- No new address is a reserved word, is anyone else's old one, or is that of an outside member.
 - Every merger in the policy is carried out, and no other lists are merged.
 - Each of a person's addresses, old or new, is routed to their new mailbox and nowhere else.
 - A list or a forward is routed once to each mailbox that it reached through any nesting or loop,
@@ -70,6 +70,9 @@ For every plan that the program makes:
   domains and isn't routed at all.
 - After its heading, the alias table has one line for each old or new address that reaches anyone,
   with that route, and no other line. No address has a space, a comma or a line break, or starts with #.
+
+A policy has every reserved word that was read from its file, and just the mergers that were read,
+each with just its lists.
 
 Order decides neither the plan nor whether there is one. That's proved of each stage by itself:
 - Joining a list's or a forward's rows keeps just their members and aliases. Rows in another order
@@ -86,8 +89,8 @@ text. They cover the runs that finish, and don't show that good input is accepte
   model (src/model.tests and src/output.tests). That covers which input is accepted, which pattern
   and which person wins, the mailbox, domain and sender tables, both sheets, every notice and the
   warnings about lists that reach nobody.
-- Reading CSV and JSON, turning the settings into a policy, and spelling are part of that comparison,
-  and have examples of their own.
+- Reading CSV and JSON, turning the other settings into a policy, and spelling are part of that
+  comparison, and have tests of their own. One tries two stray quotes at every pair of places in a file.
 - Saving the folder is tested with simulated crashes, disk failures and a second run.
 
 The tables haven't been loaded into a real Postfix.
