@@ -45,6 +45,7 @@
 - A reserved word matches all that stands before the @, in any case.
 - The longest substitution wins, case is ignored, and a result isn't substituted again. A letter
   only matches with the same accents, so ǚ isn't spelled as ü is, and ί needs its own substitution.
+- In a substitution, σ and ς are the same letter.
 - A list's name is spelled as a person's is, so r&d@old becomes rd@new.
 - A name keeps . _ and - between its letters. Spaces and other punctuation are dropped.
 - A pattern is skipped if the name lacks a part that it uses, or the address would be invalid or too
