@@ -53,6 +53,20 @@ test "ditto marks don't make an employee vanish" {
   }
 }
 
+test "ditto marks don't turn the rows between them into members" {
+  text = """
+    address;aliases;members
+    all@a;;cy@a
+    board@a;;ann@a
+    pay@a;;"
+    all@a;;ann@a;bo@a
+    board@a;;"
+    """
+  expect first_mistake(:lists, text) is some(message)
+    and message.starts_with("line 4: ")
+    and message.contains("quote")
+}
+
 // Each has a column that's ignored.
 table sample_file(kind: Kind) -> Str {
   :staff    => "address,given,middle,family,started,x,aliases\na@a,A,,L,,x,b@a\nc@a,C,,,,,\n"

@@ -50,6 +50,28 @@ test "mistakes in several files are reported together, and nothing is written" w
   })
 }
 
+test "employees between two ditto marks stop the run" with scenarios {
+  with_example(() => {
+    staff = """
+      address,given,middle,family,started,aliases,dept
+      bo@pine.example,Bo,,Ng,,,"
+      cy@pine.example,Cy,,Oh,,,Sales, East
+      di@pine.example,Di,,Po,,,"
+      """
+    write_file("pine/staff.csv", staff)
+    write_file("pine/lists.csv", "address,aliases,members\nsales@pine.example,,\n")
+    write_file("pine/forwards.csv", "address,targets\n")
+    expect run_command(usual) == CommandResult {
+      exit_code: 1,
+      stderr: "mailmaps: pine/staff.csv: line 2: a cell has a line break, an @ and a comma, so a "
+        + "stray quote mark may have joined rows. If the cell was meant, take out its line breaks "
+        + "or its commas\n",
+    }
+
+    expect read_file("maps/postfix/virtual") is none
+  })
+}
+
 test "a mistake in the policy is reported under its name" with scenarios {
   with_example(() => {
     write_file("policy.json", `{"domain": "a b", "companies": {}, "person_patterns": ["x"]}`)
