@@ -120,10 +120,26 @@ fn next_row(edit reader: csv.Reader, edit problems: Problems) -> Bool {
   }
 }
 
+// Whether no cell of these rows has all of a line break, an @ and the separator.
+spec fn are_separate(rows: [u8], separator: u8) -> Bool {
+  every row in csv.table_of(rows, separator) {
+    every cell in row {
+      not ((cell.has('\n') or cell.has('\r')) and cell.has('@') and cell.has(separator))
+    }
+  }
+}
+
+spec fn after_header(text: [u8], separator: u8) -> [u8] {
+  csv.after_records(csv.without_bom(text, true), separator, false, 1)
+}
+
 fn read_rows<Row: csv.Csv + Owned>(
   text: Str,
   to_entry: fn(Row) -> Entry fails BadCell,
 ) -> List<Entry> {
+  spec used = find_separator(text, csv.column_names<Row>())
+  claim if succeeds { are_separate(after_header(text, used), used) }
+
   columns = csv.column_names<Row>()
   separator = find_separator(text, columns)
   var reader = csv.named_reader(text, separator), problems = Problems {}

@@ -87,6 +87,37 @@ test "wherever two stray quotes fall, a file is refused or means what it did" {
   }
 }
 
+table CellPiece   | text: Str {
+  word            | "x"
+  address         | " z@a "
+  quote           | "\""
+  line_feed       | "\n"
+  carriage_return | "\r"
+  comma           | ","
+  semicolon       | ";"
+  tab             | "\t"
+  bar             | "|"
+}
+
+test "in any column, just a line break, an @ and the separator together are refused" (
+  pieces: List<CellPiece>,
+  kind: Kind,
+) {
+  rows = csv.rows(sample_file(kind), if kind == :lists { ';' } else { ',' })
+  has_break = pieces.has(:line_feed) or pieces.has(:carriage_return)
+  for separator in [CellPiece.comma, :semicolon, :tab, :bar] {
+    for column in 0..rows[0].size {
+      var sheet = csv.Writer.for_programs(csv.Separator(separator.text[0])), changed = copy rows[2]
+      changed[column] = pieces.map(piece => piece.text).join("")
+      for row in [rows[0], rows[1], changed] { sheet.write_row(row) }
+      is_refused = first_mistake(kind, sheet.take_text()) is some(message)
+        and message.starts_with("line 3: ")
+        and message.contains("quote")
+      expect is_refused == (has_break and pieces.has(:address) and pieces.has(separator))
+    }
+  }
+}
+
 test "a cell of addresses, or a note, may take several lines" {
   targets = each("a@a\nb@a\nc@a", "a@a,\nb@a,\nc@a", "a@a, b@a,\r\nc@a", "\na@a b@a c@a\n")
   note = each("", "Ask ann@a,\nor else bo@a", "1 High St,\nLeeds, UK")
