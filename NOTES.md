@@ -29,12 +29,13 @@
 7. A reserved word is never given out, and nor is an outside member's address.
 8. No mailbox is forwarded further.
 9. The tables, the sheets and the notices agree about where mail goes.
+10. No row is accepted that has a line break, an @ and its file's separator in one cell.
 
 ## Other rules
 - Every address is written in lower case, even an outside one. Addresses are ASCII and unquoted, keep
   to SMTP's lengths, and don't start with #.
-- A cell may have several lines, but the file is refused if each of them would be a whole row, as
-  happens when stray quotes join rows together. So is a heading with both a line break and an @.
+- In a row's cell, a lone carriage return counts as a line break too.
+- A heading with both a line break and an @ is refused.
 - Columns are separated by commas, semicolons, tabs or bars. No two may have the same heading, in
   any case, even if they're ignored.
 - An old address belongs to one person, list or forward, in a domain of the policy's companies.

@@ -25,6 +25,11 @@ Only the address, and some part of a person's name, must be filled in. Put space
 addresses in a cell. A member or a target may be a person, a list, a forward or an outside address,
 and a list or a forward may take several rows.
 
+No cell, even in an ignored column, may have all three of a line break, an @ and its file's
+separator, since that's what two stray quote marks make of the rows between them. This refuses some
+honest cells, such as members with a comma and a line break between them in a comma-separated file.
+Put them on one line, or on a line each without the commas.
+
 ## The policy
 See [example/policy.json](example/policy.json). The first three settings are required.
 
@@ -74,6 +79,9 @@ For every plan that the program makes:
 A policy has every reserved word that was read from its file, and just the mergers that were read,
 each with just its lists.
 
+No file is accepted with a row that has a line break, an @ and the separator in one cell. Finding
+which separator a file uses is only tested.
+
 Order decides neither the plan nor whether there is one. That's proved of each stage by itself:
 - Joining a list's or a forward's rows keeps just their members and aliases. Rows in another order
   give the same lists and forwards, but for their order.
@@ -81,8 +89,8 @@ Order decides neither the plan nor whether there is one. That's proved of each s
 - So may the policy's mergers and their lists, its companies and their domains, its substitutions and
   its reserved words.
 
-The proofs start from rows and settings that have already been read, and end at the alias table's
-text. They cover the runs that finish, and don't show that good input is accepted.
+The other proofs start from rows and settings that have already been read, and end at the alias
+table's text. They cover the runs that finish, and don't show that good input is accepted.
 
 ## What's only tested
 - On generated companies, with all those orders shuffled, the program is compared with an independent

@@ -8,7 +8,12 @@ import ./problems { Problems }
 
 part proofs/directory_files
 
-const separators: List<csv.Separator> = [',', ';', '\t', '|']
+table Separator | byte: csv.Separator {
+  comma         | ','
+  semicolon     | ';'
+  tab           | '\t'
+  bar           | '|'
+}
 
 pub type Kind = staff | lists | forwards
 
@@ -79,9 +84,9 @@ fn column_name(heading: Str) -> Text { heading.trim().lower_ascii() }
 
 // The separator with which the header has the most of `columns`. Counting separators wouldn't do,
 // since a cell of addresses or another column's heading may hold any number of them.
-fn find_separator(text: Str, columns: [Text]) -> csv.Separator {
-  separators.max_by(separator => {
-    var reader = csv.reader(text, separator)
+fn find_separator(text: Str, columns: [Text]) -> Separator {
+  Separator.all.max_by(separator => {
+    var reader = csv.reader(text, separator.byte)
     _ = reader.next() catch _ { return (0, false) }
     names = reader.row.map(heading => column_name(heading))
     first_row_fits = (reader.next() catch _ { false }) and reader.row.size == names.size
@@ -89,20 +94,21 @@ fn find_separator(text: Str, columns: [Text]) -> csv.Separator {
   }) else panic("there are separators to try")
 }
 
-fn may_hide_rows(cells: [Text]) -> Bool { cells.any(cell => cell.has('\n') and cell.has('@')) }
-
-// CSV reads all that's between two stray quotes, such as ditto marks, as one cell. A cell may
-// really have several lines, so this is only true if each line would be a whole row by itself.
-fn hides_rows(cells: [Text], separator: csv.Separator) -> Bool {
-  if not may_hide_rows(cells) { return false }
-  outline = cells.map(cell => if cell.has('\n') { copy cell } else { "" }).join("{Char(separator)}")
-  lines = outline.lines().filter(line => line != "")
-  lines.size > 1 and lines.all(line => line.split(separator).count() == cells.size)
+// CSV reads all that's between two stray quotes, such as ditto marks, as one cell. A file can't
+// show whether such a cell was meant, so this is true of some honest ones too.
+fn may_hide_rows(cells: [Text], separator: u8) -> Bool {
+  cells.any(cell => (cell.has('\n') or cell.has('\r')) and cell.has('@') and cell.has(separator))
 }
 
-// Why some of a row's addresses would never be read, if that's so.
-fn misplaced_cells(reader: csv.Reader, separator: csv.Separator) -> Text? {
-  if hides_rows(reader.row, separator) { return "a quote mark joins this row to the next" }
+// Why some of a row's addresses might never be read, if that's so.
+fn misplaced_cells(reader: csv.Reader, separator: Separator) -> Text? {
+  claim if result is none { not may_hide_rows(reader.row, separator.byte) }
+
+  if may_hide_rows(reader.row, separator.byte) {
+    return "a cell has a line break, an @ and a {separator}, so a stray quote mark may have "
+      + "joined rows. If the cell was meant, take out its line breaks or its {separator}s"
+  }
+
   for at, cell in reader.row {
     if reader.names[at] == "" and cell.has('@') {
       return "\"{cell}\" is in a column with no heading"
@@ -114,6 +120,16 @@ fn misplaced_cells(reader: csv.Reader, separator: csv.Separator) -> Text? {
 
 // Nothing after broken CSV can be read, so that's the file's last problem.
 fn next_row(edit reader: csv.Reader, edit problems: Problems) -> Bool {
+  spec separator = (old reader).separator_byte()
+  claim reader.separator_byte() == separator and reader.is_exact() == (old reader).is_exact()
+  claim if problems.messages.is_empty() { (old problems).messages.is_empty() }
+  claim if problems.messages.is_empty() and not reader.is_exact() {
+    are_separate((old reader).remaining(), separator)
+      or (result
+        and (may_hide_rows(reader.row, separator)
+          or not are_separate(reader.remaining(), separator)))
+  }
+
   reader.next() catch e {
     problems.add("{e}")
     false
@@ -137,13 +153,16 @@ fn read_rows<Row: csv.Csv + Owned>(
   text: Str,
   to_entry: fn(Row) -> Entry fails BadCell,
 ) -> List<Entry> {
-  spec used = find_separator(text, csv.column_names<Row>())
+  spec used = find_separator(text, csv.column_names<Row>()).byte
   claim if succeeds { are_separate(after_header(text, used), used) }
 
   columns = csv.column_names<Row>()
   separator = find_separator(text, columns)
-  var reader = csv.named_reader(text, separator), problems = Problems {}
-  if may_hide_rows(reader.names) { problems.add("a quote mark joins the header to a row") }
+  var reader = csv.named_reader(text, separator.byte), problems = Problems {}
+  if reader.names.any(heading => heading.has('\n') and heading.has('@')) {
+    problems.add("a quote mark joins the header to a row")
+  }
+
   reader.rename_columns(heading => column_name(heading))
   for column in columns {
     if not reader.names.has(column) { problems.add("there's no column named {column}") }
@@ -153,12 +172,17 @@ fn read_rows<Row: csv.Csv + Owned>(
 
   var entries = List<Entry>()
   while next_row(edit reader, edit problems) {
-    if reader.row.all(cell => cell.is_blank()) { continue }
+    invariant reader.separator_byte() == used and not reader.is_exact()
+    invariant if problems.messages.is_empty() and are_separate(reader.remaining(), used) {
+      are_separate(after_header(text, used), used)
+    }
+
     if misplaced_cells(reader, separator) is some(reason) {
       problems.add("line {reader.line}: {reason}")
       continue
     }
 
+    if reader.row.all(cell => cell.is_blank()) { continue }
     row = reader.decode<Row>(csv.RecordOptions { trim_cells: true })
     entries.push(to_entry(row)) catch e { problems.add("line {reader.line}: {e.reason}") }
   }

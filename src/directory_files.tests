@@ -49,7 +49,10 @@ test "ditto marks don't make an employee vanish" {
     bo@a,Bo,,Ek,,,"
     """
   expect parse(:staff, text) fails Problems {
-    messages: ["line 3: a quote mark joins this row to the next"],
+    messages: [
+      "line 3: a cell has a line break, an @ and a comma, so a stray quote mark may have "
+        + "joined rows. If the cell was meant, take out its line breaks or its commas",
+    ],
   }
 }
 
@@ -118,11 +121,18 @@ test "in any column, just a line break, an @ and the separator together are refu
   }
 }
 
-test "a cell of addresses, or a note, may take several lines" {
+test "a cell of addresses, or a note, may take several lines without the separator" {
   targets = each("a@a\nb@a\nc@a", "a@a,\nb@a,\nc@a", "a@a, b@a,\r\nc@a", "\na@a b@a c@a\n")
   note = each("", "Ask ann@a,\nor else bo@a", "1 High St,\nLeeds, UK")
-  expect parse(:forwards, "address,targets,note\nf@a,\"{targets}\",\"{note}\"\n")
-    == [forward("f@a", "a@a b@a c@a")]
+  entries = [forward("f@a", "a@a b@a c@a")]
+  expect parse(:forwards, "address;targets;note\nf@a;\"{targets}\";\"{note}\"\n") == entries
+
+  with_commas = "address,targets,note\nf@a,\"{targets}\",\"{note}\"\n"
+  if targets.has(',') or note.has('@') {
+    expect parse(:forwards, with_commas) fails Problems { .. }
+  } else {
+    expect parse(:forwards, with_commas) == entries
+  }
 }
 
 test "members who spill into the next columns aren't dropped" {
