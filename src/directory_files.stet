@@ -100,15 +100,16 @@ fn may_hide_rows(cells: [Text], separator: u8) -> Bool {
   cells.any(cell => (cell.has('\n') or cell.has('\r')) and cell.has('@') and cell.has(separator))
 }
 
+fn hidden_rows_message(separator: Separator) -> Text {
+  "a cell has a line break, an @ and a {separator}, so a stray quote mark may have joined rows. "
+    + "If the cell was meant, take out its line breaks or its {separator}s"
+}
+
 // Why some of a row's addresses might never be read, if that's so.
 fn misplaced_cells(reader: csv.Reader, separator: Separator) -> Text? {
   claim if result is none { not may_hide_rows(reader.row, separator.byte) }
 
-  if may_hide_rows(reader.row, separator.byte) {
-    return "a cell has a line break, an @ and a {separator}, so a stray quote mark may have "
-      + "joined rows. If the cell was meant, take out its line breaks or its {separator}s"
-  }
-
+  if may_hide_rows(reader.row, separator.byte) { return hidden_rows_message(separator) }
   for at, cell in reader.row {
     if reader.names[at] == "" and cell.has('@') {
       return "\"{cell}\" is in a column with no heading"
@@ -119,18 +120,25 @@ fn misplaced_cells(reader: csv.Reader, separator: Separator) -> Text? {
 }
 
 // Nothing after broken CSV can be read, so that's the file's last problem.
-fn next_row(edit reader: csv.Reader, edit problems: Problems) -> Bool {
-  spec separator = (old reader).separator_byte()
-  claim reader.separator_byte() == separator and reader.is_exact() == (old reader).is_exact()
+fn next_row(edit reader: csv.Reader, separator: Separator, edit problems: Problems) -> Bool {
+  proved require reader.separator_byte() == separator.byte and not reader.is_exact()
+  claim reader.separator_byte() == separator.byte and not reader.is_exact()
   claim if problems.messages.is_empty() { (old problems).messages.is_empty() }
-  claim if problems.messages.is_empty() and not reader.is_exact() {
-    are_separate((old reader).remaining(), separator)
-      or (result
-        and (may_hide_rows(reader.row, separator)
-          or not are_separate(reader.remaining(), separator)))
+
+  // No joined row is passed over.
+  claim if problems.messages.is_empty()
+      and not are_separate((old reader).remaining(), separator.byte) {
+    result
+      and (may_hide_rows(reader.row, separator.byte)
+        or not are_separate(reader.remaining(), separator.byte))
   }
 
   reader.next() catch e {
+    // Stray quotes in different columns also give the row the wrong length.
+    if e.kind is :wrong_cell_count and may_hide_rows(reader.row, separator.byte) {
+      problems.add("line {reader.line}: {hidden_rows_message(separator)}")
+    }
+
     problems.add("{e}")
     false
   }
@@ -171,7 +179,7 @@ fn read_rows<Row: csv.Csv + Owned>(
   problems.fail_if_any()
 
   var entries = List<Entry>()
-  while next_row(edit reader, edit problems) {
+  while next_row(edit reader, separator, edit problems) {
     invariant reader.separator_byte() == used and not reader.is_exact()
     invariant if problems.messages.is_empty() and are_separate(reader.remaining(), used) {
       are_separate(after_header(text, used), used)

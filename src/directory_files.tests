@@ -70,6 +70,25 @@ test "ditto marks don't turn the rows between them into members" {
     and message.contains("quote")
 }
 
+test "ditto marks in different columns are blamed for their row's length" {
+  rows = each("f@a,,\",\ng@a,,,\"", "f@a,,,\"\ng@a,,\",", "f@a,,,\"\ng@a,\",,")
+  expect parse(:forwards, "address,targets,x,y\n{rows}\n") fails Problems {
+    messages: [
+      "line 2: {hidden_rows_message(:comma)}",
+      "a row has a different number of cells than the header, on line 2",
+    ],
+  }
+}
+
+test "ditto marks aren't blamed for the next row's length" {
+  expect parse(:forwards, "address,targets,x\nf@a,,\"\ng@a,,\"\nh@a\n") fails Problems {
+    messages: [
+      "line 2: {hidden_rows_message(:comma)}",
+      "a row has a different number of cells than the header, on line 4",
+    ],
+  }
+}
+
 // Each has a column that's ignored.
 table sample_file(kind: Kind) -> Str {
   :staff    => "address,given,middle,family,started,x,aliases\na@a,A,,L,,x,b@a\nc@a,C,,,,,\n"
