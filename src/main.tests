@@ -105,6 +105,37 @@ test "a forward that reaches nobody gets a warning, and no line" with scenarios 
   })
 }
 
+test "with no forwards for them, postmaster and abuse each get a warning" with scenarios {
+  with_example(() => {
+    write_file("harbor/forwards.csv", "address,targets\nceo@harbor.example,x@out\n")
+    write_file("pine/forwards.csv", "address,targets\n")
+    advice = "reaches nobody, so its mail will be refused: add a forward from it to someone"
+    expect run_command(usual) == CommandResult {
+      stderr: "mailmaps: warning: postmaster@harborpine.example {advice}\n"
+        + "mailmaps: warning: abuse@harborpine.example {advice}\n",
+    }
+
+    expect lines_of("maps/postfix/virtual").has("ceo@harbor.example\tx@out")
+  })
+}
+
+test "a forward may have a reserved word in the new domain, and may be a target" with scenarios {
+  with_example(() => {
+    write_file("harbor/forwards.csv", "address,targets\nceo@harbor.example,x@out\n")
+    forwards = """
+      address,targets
+      Postmaster@HarborPine.example,dewi@pine.example
+      abuse@harborpine.example,postmaster@harborpine.example
+      """
+    write_file("pine/forwards.csv", forwards)
+    expect run_command(usual) == CommandResult {}
+    for address in ["postmaster@harborpine.example", "abuse@harborpine.example"] {
+      expect lines_of("maps/postfix/virtual").has("{address}\tdewi@harborpine.example")
+      expect lines_of("maps/notices/dewi.txt").has("    {address} (a forward)")
+    }
+  })
+}
+
 test "a missing file is an error" with scenarios {
   with_example(() => {
     expect run_command("harbor pine --policy nowhere --out maps")
