@@ -29,7 +29,8 @@ fn obstacle(world: World, given: Map<Int, Text>, slot: Int, address: Text) -> Te
 pub fn Model.new(world: World) -> Model {
   // Each wish is a round, a year that ranks it in that round, a slot, and what it would accept.
   var given = Map<Int, Text>(), wishes = List<(Int, Int, Int, List<Text>)>()
-  for slot, used in world.slots {
+  for slot in every_slot() {
+    used = world.use_of(slot)
     if used is :list(_, some(merger)) {
       given[slot] = "{merger}@{world.domain()}"
     } else if used is :list(_, none) {
@@ -67,7 +68,7 @@ pub fn Model.new(world: World) -> Model {
 // Follows a message as the old servers did, and notes each slot that it passes through.
 fn Model.deliver(self, slot: Int, edit seen: Set<Int>) {
   main = @world.owner(slot) else slot
-  if seen.add(main) and @world.slots[main] is :list(targets, _) | :forward(targets) {
+  if seen.add(main) and @world.use_of(main) is :list(targets, _) | :forward(targets) {
     for target in targets { @deliver(target, edit seen) }
   }
 }
@@ -76,7 +77,7 @@ fn Model.deliver(self, slot: Int, edit seen: Set<Int>) {
 pub fn Model.old_readers(self, main: Int) -> List<Int> {
   var seen = Set<Int>()
   @deliver(main, edit seen)
-  seen.keys().filter(slot => @world.slots[slot] is not :list(_, _) | :forward(_))
+  seen.keys().filter(slot => @world.use_of(slot) is not :list(_, _) | :forward(_))
 }
 
 // The entry itself, and any lists that it's merged with.
@@ -92,19 +93,19 @@ pub fn Model.new_readers(self, main: Int) -> List<Int> {
 pub fn Model.mailbox(self, reader: Int) -> Text { @given.get(reader) else @world.target(reader) }
 
 pub fn Model.people(self) -> List<Int> {
-  every_slot().filter(slot => @world.slots[slot] is :person(_, _))
+  every_slot().filter(slot => @world.use_of(slot) is :person(_, _))
 }
 
 pub fn Model.lists(self) -> List<Int> {
-  every_slot().filter(slot => @world.slots[slot] is :list(_, _))
+  every_slot().filter(slot => @world.use_of(slot) is :list(_, _))
 }
 
 pub fn Model.forwards(self) -> List<Int> {
-  every_slot().filter(slot => @world.slots[slot] is :forward(_))
+  every_slot().filter(slot => @world.use_of(slot) is :forward(_))
 }
 
 pub fn Model.name(self, slot: Int) -> Text {
-  if @world.slots[slot] is :person(name, _) { name.written } else { "" }
+  if @world.use_of(slot) is :person(name, _) { name.written } else { "" }
 }
 
 pub fn Model.company(self, slot: Int) -> Text {

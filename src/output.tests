@@ -137,14 +137,24 @@ test "no address has two lines, and no mailbox is forwarded further" (world: Wor
   }
 }
 
-test "just the lists and forwards that reach nobody get a warning" (world: World, seed: Int) {
+test "a list, forward, postmaster or abuse has one warning just if it reaches nobody" (
+  world: World,
+  seed: Int,
+) {
   if model.is_refused(world) { return }
   expected = Model(world)
+  required = ["postmaster@{world.domain()}", "abuse@{world.domain()}"]
+  harm = "reaches nobody, so its mail will be refused"
   var warnings = List<Text>()
   for slot in (expected.lists() + expected.forwards()).sorted() {
-    if not expected.new_readers(slot).is_empty() { continue }
+    if not expected.new_readers(slot).is_empty() or required.has(olds[slot]) { continue }
     kind = if expected.lists().has(slot) { "list" } else { "forward" }
-    warnings.push("the {kind} {olds[slot]} reaches nobody, so its mail will be refused")
+    warnings.push("the {kind} {olds[slot]} {harm}")
+  }
+
+  for address in required {
+    if expected_aliases(expected).any(line => line.starts_with("{address}\t")) { continue }
+    warnings.push("{address} {harm}: add a forward from it to someone")
   }
 
   expect postfix.warnings(world.plan(seed)) == warnings

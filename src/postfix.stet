@@ -143,8 +143,22 @@ pub fn senders(plan: Plan) -> Text {
   format_table("sender_canonical_maps", rows)
 }
 
+// Whether mail to this word, in the new domain, reaches anyone.
+spec fn is_answered(plan: Plan, word: Str) -> Bool {
+  plan.book.policy.domain.address(word) is some(address)
+    and not routing.route(plan, address).is_empty()
+}
+
+fn forward_advice(plan: Plan, word: Str) -> Text {
+  "{word}@{plan.book.policy.domain} reaches nobody, so its mail will be refused: "
+    + "add a forward from it to someone"
+}
+
 // What an administrator should know before installing the tables.
 pub fn warnings(plan: Plan) -> List<Text> {
+  claim is_answered(plan, "postmaster") or result.has(forward_advice(plan, "postmaster"))
+  claim is_answered(plan, "abuse") or result.has(forward_advice(plan, "abuse"))
+
   var found = List<Text>()
   for main, entry in plan.book.directory.entries {
     size = routing.route(plan, main).size

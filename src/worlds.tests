@@ -6,9 +6,14 @@ import ./plan { Plan }
 import ./policy { Policy }
 
 // The old addresses resemble the new ones, so that they often collide.
-pub const olds: List<Text> = ["ann2@a", "ann3@a", "ann@a", "ann@b", "bo@a", "bo@b", "x@a", "x@b"]
+pub const olds: List<Text> = [
+  "abuse@a", "ann2@a", "ann2@new", "ann3@a", "ann@a", "ann@b", "ann@new", "bo@a", "bo@b", "bo@new",
+  "postmaster@new", "x@a", "x@b",
+]
 
-pub type Slot = Int where 0 <= it < 8
+const slot_count = 13
+
+pub type Slot = Int where 0 <= it < slot_count
 pub type Year = Int where 2001 <= it <= 2003
 
 // Änn is only a namesake of Ann if the longer of two substitutions wins.
@@ -30,16 +35,34 @@ pub type Use =
   | forward(List<Slot>)
 
 // With `numbers_everyone`, the policy has only its numbered patterns.
-pub data World { slots: [Use; 8], keeps_domain: Bool, reserves_bo: Bool, numbers_everyone: Bool }
+pub data World {
+  slots: [Use; slot_count],
+  keeps_domain: Bool,
+  reserves_bo: Bool,
+  numbers_everyone: Bool,
+}
 
 pub fn World.domain(self) -> Text {
   if @keeps_domain { "a" } else { "new" }
 }
 
-pub fn World.owner(self, slot: Int) -> Int? {
+// No company has the domain "new", so only forwards are there, and only if it's the new domain.
+pub fn World.use_of(self, slot: Int) -> Use {
+  if not olds[slot].ends_with("@new") { return @slots[slot] }
   match @slots[slot] {
+    :list(targets, _) | :forward(targets) if not @keeps_domain => :forward(targets)
+    else => :unused
+  }
+}
+
+pub fn World.owner(self, slot: Int) -> Int? {
+  match @use_of(slot) {
     :unused => none
-    :alias(main) => if @slots[main] is :person(_, _) | :list(_, _) { some(Int(main)) } else { none }
+    :alias(main) => if @use_of(main) is :person(_, _) | :list(_, _) {
+      some(Int(main))
+    } else {
+      none
+    }
     else => slot
   }
 }
@@ -49,10 +72,10 @@ pub fn World.target(self, slot: Int) -> Text {
 }
 
 pub fn World.merger(self, slot: Int) -> MergerName? {
-  if @slots[slot] is :list(_, merger) { merger } else { none }
+  if @use_of(slot) is :list(_, merger) { merger } else { none }
 }
 
-pub fn every_slot() -> List<Int> { List.filled_by(8, slot => slot) }
+pub fn every_slot() -> List<Int> { List.filled_by(slot_count, slot => slot) }
 
 // An entry's main address and its aliases, in order.
 pub fn World.old_addresses(self, main: Int) -> List<Text> {
@@ -109,9 +132,9 @@ fn World.policy_text(self, edit rng: Rng) -> Text {
 // that mustn't matter.
 pub fn World.plan(self, seed: Int) -> Plan {
   var rng = random.new(seed), staff = List<Text>(), lists = List<Text>(), forwards = List<Text>()
-  for slot, used in @slots {
+  for slot in every_slot() {
     aliases = @old_addresses(slot).filter(address => address != olds[slot])
-    match used {
+    match @use_of(slot) {
       :person(name, year) => {
         started = year.map(known => "{known}-01-01") else ""
         alias_cell = shuffled(aliases, edit rng).join(" ")
