@@ -26,7 +26,7 @@
 4. The order of the input never decides who gets an address, or whether the input is accepted.
 5. A list reaches each of its members, and reaches them once.
 6. A list gains members only by a merger that names it, and every declared merger is carried out.
-7. A reserved word is never given out, and nor is an outside member's address.
+7. No person, list or merger is given a reserved word, a forward's address or an outside member's.
 8. No mailbox is forwarded further.
 9. The tables, the sheets and the notices agree about where mail goes.
 10. No row is accepted that has a line break, an @ and its file's separator in one cell.
@@ -38,7 +38,8 @@
 - A heading with both a line break and an @ is refused.
 - Columns are separated by commas, semicolons, tabs or bars. No two may have the same heading, in
   any case, even if they're ignored.
-- An old address belongs to one person, list or forward, in a domain of the policy's companies.
+- An old address belongs to one person, list or forward, so a forward can be in just one of the two
+  directories. In a message about a collision, a forward's address in the new domain is called old too.
 - A member or a target that's in an old domain or the new one, but in neither directory, is refused.
 - A forward keeps its old address, gets no new one, and can't be merged. It isn't its target's own
   address, so to let someone keep such an address as their new one, list it as their alias.

@@ -25,6 +25,10 @@ Only the address, and some part of a person's name, must be filled in. Put space
 addresses in a cell. A member or a target may be a person, a list, a forward or an outside address,
 and a list or a forward may take several rows.
 
+A person's or a list's address and aliases must be in a company's domain. A forward's address may
+also be in the new domain, even if it's a reserved word. Members and targets name people and lists by
+their old addresses.
+
 No cell, even in an ignored column, may have all three of a line break, an @ and its file's
 separator, since that's what two stray quote marks make of the rows between them. This refuses some
 honest cells, such as members with a comma and a line break between them in a comma-separated file.
@@ -40,7 +44,7 @@ See [example/policy.json](example/policy.json). The first three settings are req
 | `person_patterns` | Tried in order. They may use `{given}`, `{middle}`, `{family}`, their initials `{g}`, `{m}` and `{f}`, `{company}`, and `{n}`, the lowest free number from 2 up. |
 | `list_patterns` | The same for lists, with `{list}` (its old name), `{company}` and `{n}`. The default is `{list}`, `{list}-{company}`, `{list}-{company}{n}`. |
 | `substitutions` | Spellings, such as `"ü": "ue"`. Other accents are dropped. A letter such as ß or 李 must have one. |
-| `reserved` | Words that nobody gets as an address. |
+| `reserved` | Words that no person, list or merger gets as an address. A forward may have one. |
 | `mergers` | Each combined list's new name, and its old lists. A merger of one list renames it. |
 
 Mergers get their names first, then people, then the other lists. Everyone tries a pattern before
@@ -65,7 +69,8 @@ For every plan that the program makes:
 - It has all of the input's people, lists, forwards and old addresses, and no others.
 - Every person and list has a new address, in the new domain. Only merged lists share one, whatever
   the case.
-- No new address is a reserved word, is anyone else's old one, or is that of an outside member.
+- No new address is a reserved word, is anyone else's old one, or is that of a forward or an outside
+  member.
 - Every merger in the policy is carried out, and no other lists are merged.
 - Each of a person's addresses, old or new, is routed to their new mailbox and nowhere else.
 - A list or a forward is routed once to each mailbox that it reached through any nesting or loop,

@@ -14,6 +14,11 @@ pub type Plan { pub readonly book: AddressBook, pub readonly collisions: Map<Hol
     are_known_or_outside(entry.targets(), @book.directory, @book.policy)
   }
 
+  // No forward's address is given out.
+  claim every main, entry in @book.directory.entries {
+    entry.role is not :forward(_) or not @book.new_holders.has(main)
+  }
+
   // No outside member's address is given out.
   claim every _, entry in @book.directory.entries {
     every target in entry.targets() {
@@ -43,7 +48,11 @@ fn check_domains(directory: Directory, policy: Policy, edit problems: Problems) 
     every _, entry in directory.entries { are_known_or_outside(entry.targets(), directory, policy) }
   }
 
-  for address, _ in directory.owners {
+  for address, main in directory.owners {
+    if address.domain() == policy.domain and directory.entries[main].role is :forward(_) {
+      continue
+    }
+
     if not policy.companies.has(address.domain()) {
       problems.add("{address} is in a domain that the policy's companies don't have")
     }
