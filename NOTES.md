@@ -11,9 +11,6 @@
   addresses are compared. So that rule matters when the new domain is one of the old ones.
 - **May a person's own address also be a forward?** Here it's refused, since it leaves open whom the
   address should still reach.
-- **Who gets postmaster@ and abuse@ in the new domain?** Here nobody does if they're reserved, so that
-  mail bounces with no warning. For now, list the new domain under a company and add forwards. The
-  alternative is to let a merger or a forward take a reserved word.
 - **Should an outside address keep its capitals?** Here Bob@Out becomes bob@out, so that nobody is
   reached twice. SMTP lets an outside server tell the two apart, though few do.
 - **Should a second run keep the addresses that the first gave out?** Here a run knows nothing of
@@ -30,6 +27,8 @@
 8. No mailbox is forwarded further.
 9. The tables, the sheets and the notices agree about where mail goes.
 10. No row is accepted that has a line break, an @ and its file's separator in one cell.
+11. After a run that succeeds, postmaster@ and abuse@ in the new domain each reach someone, or a
+    warning says that they don't.
 
 ## Other rules
 - Every address is written in lower case, even an outside one. Addresses are ASCII and unquoted, keep
@@ -54,3 +53,6 @@
   long. If no pattern suits someone, nothing is written.
 - A list or a forward that reaches nobody is left out of the alias table, with a warning. One that
   reaches more than Postfix's default limit of 1,000 also gets a warning.
+- A forward may have an address in the new domain, even a reserved one, such as postmaster@ or abuse@.
+  If either of those reaches nobody it gets one warning, which says to add a forward. That takes the
+  place of the usual warning for a list or a forward with that very address.

@@ -64,6 +64,10 @@ sales list, but doesn't gain Pine's salespeople.
 | list_reach.csv | Whom each list will reach, and who was added by a merger |
 | addresses.csv | Every new address, and any collision that decided it |
 
+If postmaster@ or abuse@ in the new domain would reach nobody, each gets a warning. The results are
+still written, with exit code 0. To mend that, add a forward, as
+[example/harbor/forwards.csv](example/harbor/forwards.csv) does.
+
 ## What's proved
 For every plan that the program makes:
 - It has all of the input's people, lists, forwards and old addresses, and no others.
@@ -78,6 +82,7 @@ For every plan that the program makes:
   reaches exactly the employees that it reached before.
 - No mailbox is forwarded further. Each is routed only to itself, or is outside the old and new
   domains and isn't routed at all.
+- postmaster@ and abuse@ in the new domain are each routed to someone, or the plan has a warning for it.
 - After its heading, the alias table has one line for each old or new address that reaches anyone,
   with that route, and no other line. No address has a space, a comma or a line break, or starts with #.
 
@@ -100,10 +105,11 @@ table's text. They cover the runs that finish, and don't show that good input is
 ## What's only tested
 - On generated companies, with all those orders shuffled, the program is compared with an independent
   model (src/model.tests and src/output.tests). That covers which input is accepted, which pattern
-  and which person wins, the mailbox, domain and sender tables, both sheets, every notice and the
-  warnings about lists that reach nobody.
+  and which person wins, the mailbox, domain and sender tables, both sheets, every notice and just
+  which addresses get a warning that they reach nobody.
 - Reading CSV and JSON, turning the other settings into a policy, and spelling are part of that
   comparison, and have tests of their own. One tries two stray quotes at every pair of places in a file.
-- Saving the folder is tested with simulated crashes, disk failures and a second run.
+- Printing the warnings is tested, and so is saving the folder, with simulated crashes, disk failures
+  and a second run.
 
 The tables haven't been loaded into a real Postfix.

@@ -8,6 +8,9 @@ part proofs/postfix
 // Postfix defers mail to an alias with more recipients than this, unless it's set to allow more.
 const default_expansion_limit = 1000
 
+// Every domain that takes mail should answer at these (RFC 2142).
+const expected_words: List<Text> = ["postmaster", "abuse"]
+
 // A row's line, without its ending.
 spec fn line_of(row: (Text, Text)) -> [u8] { row.0 + "\t" + row.1 }
 
@@ -163,10 +166,18 @@ pub fn warnings(plan: Plan) -> List<Text> {
   for main, entry in plan.book.directory.entries {
     size = routing.route(plan, main).size
     if size == 0 {
+      // These get their one warning below.
+      if main.domain() == plan.book.policy.domain and expected_words.has(main.local()) { continue }
       found.push("{entry.description()} reaches nobody, so its mail will be refused")
     } else if size > default_expansion_limit {
       found.push("{entry.description()} needs a virtual_alias_expansion_limit of at least {size}")
     }
+  }
+
+  for word in expected_words {
+    route =
+      plan.book.policy.domain.address(word).map(address => routing.route(plan, address)) else []
+    if route.is_empty() { found.push(forward_advice(plan, word)) }
   }
 
   found

@@ -36,12 +36,39 @@ test "people whose addresses differ only in a separator have their own mail fold
     == ["li-an@new\tnew/li-an/", "li.an@new\tnew/li.an/", "li_an@new\tnew/li_an/"]
 }
 
+fn unanswered(addresses: Str) -> List<Text> {
+  addresses.words().map(address => {
+    "{address} reaches nobody, so its mail will be refused: add a forward from it to someone"
+  })
+}
+
 test "an empty list gets a warning" {
-  expect warnings(sample_plan()) == ["the list idle@b reaches nobody, so its mail will be refused"]
+  expect warnings(sample_plan())
+    == ["the list idle@b reaches nobody, so its mail will be refused"]
+      + unanswered("postmaster@a abuse@a")
 }
 
 test "a list that's too long for Postfix's default gets a warning" {
   thousand = List.filled_by(1000, number => "x{number}@out").join(" ")
   plan = Plan([list("fits@a", thousand), list("all@a", "fits@a y@out")], policy_with("x"))
-  expect warnings(plan) == ["the list all@a needs a virtual_alias_expansion_limit of at least 1001"]
+  expect warnings(plan)
+    == ["the list all@a needs a virtual_alias_expansion_limit of at least 1001"]
+      + unanswered("postmaster@new abuse@new")
+}
+
+test "postmaster gets one warning if its forward leads nowhere, and an old domain's doesn't count" {
+  entries = [forward("postmaster@new", each("", "postmaster@new")), forward("abuse@a", "x@out")]
+  expect warnings(Plan(entries, policy_with("x"))) == unanswered("postmaster@new abuse@new")
+}
+
+test "a person or a list may answer for postmaster and abuse" {
+  entries = [person("p@a", "Postmaster"), list("abuse@b", "p@a"), forward("postmaster@b", "")]
+  expect warnings(Plan(entries, policy_with(`{given}`)))
+    == ["the forward postmaster@b reaches nobody, so its mail will be refused"]
+}
+
+test "a domain that's too long to have a postmaster gets the warnings" {
+  domain = "x.".repeat(124) + "x"
+  expect warnings(Plan([], policy_with("x", domain)))
+    == unanswered("postmaster@{domain} abuse@{domain}")
 }

@@ -3,7 +3,8 @@
 set -eu
 example=$(dirname "$0")/../example
 
-"$PROGRAM" "$example/harbor" "$example/pine" --policy "$example/policy.json" --out maps
+"$PROGRAM" "$example/harbor" "$example/pine" --policy "$example/policy.json" --out maps 2> warnings
+[ ! -s warnings ]
 grep -q '^jsmith@harbor.example.john\.a\.smith@harborpine.example$' maps/postfix/virtual
 grep -q "added by merger" maps/list_reach.csv
 grep -q "^Dear Jürgen Weiß,$" maps/notices/juergen.weiss.txt
