@@ -72,6 +72,21 @@ test "employees between two ditto marks stop the run" with scenarios {
   })
 }
 
+test "an escape character in a middle name that no pattern uses stops the run" with scenarios {
+  with_example(() => {
+    write_file("policy.json", lines_of("policy.json").join("\n").replace(`{m}`, "x"))
+    staff = lines_of("pine/staff.csv") + ["eve@pine.example,Eve,X\u{1b}[2J,Ito,,"]
+    write_file("pine/staff.csv", staff.join("\n"))
+    expect run_command(usual) == CommandResult {
+      exit_code: 1,
+      stderr: `mailmaps: pine/staff.csv: line 6: the name "X\x1b[2J" has a control character`
+        + "\n",
+    }
+
+    expect read_file("maps/addresses.csv") is none
+  })
+}
+
 test "a mistake in the policy is reported under its name" with scenarios {
   with_example(() => {
     write_file("policy.json", `{"domain": "a b", "companies": {}, "person_patterns": ["x"]}`)
