@@ -1,12 +1,16 @@
 // Both companies' people, lists and forwards, as they were before the merger.
 import time
+import unicode
 import ./address { Address }
 import ./problems { Problems }
 
 part proofs/directory
 
+// A name is copied into notices and sheets as it stands.
+pub type Name = Text where not it.chars.any(char => unicode.category(char) is :control)
+
 // Any part of the name may be empty.
-pub data Person { given: Text, middle: Text, family: Text, started: time.Date? }
+pub data Person { given: Name, middle: Name, family: Name, started: time.Date? }
 
 pub fn Person.full_name(self) -> Text {
   [@given, @middle, @family].filter(name => name != "").join(" ")

@@ -1,7 +1,10 @@
 // Takes generated companies from their files, in any order, to the program's output, and compares
 // that with the model.
 import csv
+import json
+import ./directory_files { parse }
 import ./model { Model }
+import ./policy { Policy }
 import ./problems { Problems }
 import ./worlds { World, every_slot, olds }
 
@@ -175,5 +178,36 @@ test "each employee has one notice, which matches the model" (world: World, seed
     text = file_text(plan, "notices/{expected.given[person].cut('@').0}.txt")
     lines = text.lines().filter(line => line != "").map(line => copy line.trim())
     expect lines == expected_notice(expected, person)
+  }
+}
+
+// One employee and their company, with `name` as the name or the part of one that `place` says.
+fn plan_with_name(place: Str, name: Str, pattern: Str) -> Plan {
+  names =
+    ["given", "middle", "family", "company"].map(other => if other == place { name } else { "x" })
+  var staff = csv.Writer.for_programs(',')
+  staff.write_row(["address", "given", "middle", "family", "started", "aliases"])
+  staff.write_row(["p@a", names[0], names[1], names[2], "", ""])
+  settings: List<Text> = [
+    `"domain": "new"`,
+    "\"companies\": \{{json.quote(names[3])}: [\"a\"]}",
+    "\"substitutions\": \{{json.quote(name)}: \"y\"}",  // So that it can always be spelled.
+    "\"person_patterns\": [\"{pattern}\"]",
+  ]
+  Plan(parse(:staff, staff.take_text()), Policy.read("\{{settings.join(",")}}"))
+}
+
+test "any name is refused just if it has a control character that isn't white space" {
+  place = each("given", "middle", "family", "company")
+  pattern = each("x", "\{{place}}")
+  for code in List.filled_by(0xb0, code => code) + [0x200c, 0x200f, 0x2028, 0x3000] {
+    char = Char.of(u32(code)) else panic("it's below the surrogates")
+    name = "A{char}{char}B"
+    if code is 0..=8 | 0xe..=0x1f | 0x7f..=0x84 | 0x86..=0x9f {
+      expect plan_with_name(place, name, pattern) fails Problems { .. }
+    } else {
+      shown = if char.is_space() and place != "company" { "A B" } else { name }
+      expect sheet_rows(plan_with_name(place, name, pattern), "addresses.csv")[0].contains(shown)
+    }
   }
 }
