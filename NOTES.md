@@ -48,6 +48,9 @@
   only matches with the same accents, so ǚ isn't spelled as ü is, and ί needs its own substitution.
 - In a substitution, σ and ς are the same letter.
 - A list's name is spelled as a person's is, so r&d@old becomes rd@new.
+- A control character that isn't white space is refused in any part of a person's name, and in a
+  company's name, which the sheets show. That means Unicode's category Cc, so the joiners and
+  direction marks of Persian or Hebrew names don't count.
 - A name keeps . _ and - between its letters. Spaces and other punctuation are dropped.
 - A pattern is skipped if the name lacks a part that it uses, or the address would be invalid or too
   long. If no pattern suits someone, nothing is written.

@@ -29,6 +29,9 @@ A person's or a list's address and aliases must be in a company's domain. A forw
 also be in the new domain, even if it's a reserved word. Members and targets name people and lists by
 their old addresses.
 
+In a person's name, tabs, line breaks and other white space become one space. Any other control
+character is refused, whether a pattern uses that part of the name or not.
+
 No cell, even in an ignored column, may have all three of a line break, an @ and its file's
 separator, since that's what two stray quote marks make of the rows between them. This refuses some
 honest cells, such as members with a comma and a line break between them in a comma-separated file.
@@ -109,6 +112,8 @@ table's text. They cover the runs that finish, and don't show that good input is
   which addresses get a warning that they reach nobody.
 - Reading CSV and JSON, turning the other settings into a policy, and spelling are part of that
   comparison, and have tests of their own. One tries two stray quotes at every pair of places in a file.
+- Every control character is tried in each part of a person's name, and in a company's. A person's
+  name is also checked for them whenever one is made.
 - Printing the warnings is tested, and so is saving the folder, with simulated crashes, disk failures
   and a second run.
 

@@ -9,6 +9,9 @@ part proofs/directory
 // A name is copied into notices and sheets as it stands.
 pub type Name = Text where not it.chars.any(char => unicode.category(char) is :control)
 
+// Each run of white space, even of tabs and line breaks, becomes one space.
+pub fn read_name(text: Str) -> Name? { Name.of(unicode.words(text).join(" ")) }
+
 // Any part of the name may be empty.
 pub data Person { given: Name, middle: Name, family: Name, started: time.Date? }
 

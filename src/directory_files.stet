@@ -3,7 +3,7 @@ import csv
 import time
 import unicode
 import ./address { Address }
-import ./directory { Entry, Person, are_reordered }
+import ./directory { Entry, Name, Person, are_reordered }
 import ./problems { Problems }
 
 part proofs/directory_files
@@ -45,7 +45,10 @@ fn read_addresses(cell: Str) -> List<Address> {
   words.filter(word => word != "").map(word => read_address(word))
 }
 
-fn read_name(cell: Str) -> Text { unicode.words(cell).join(" ") }
+fn read_name(cell: Str) -> Name {
+  directory.read_name(cell)
+    else fail BadCell { reason: "the name \"{cell}\" has a control character" }
+}
 
 fn read_date(cell: Str) -> time.Date? {
   if cell == "" { return none }

@@ -1,6 +1,7 @@
 // The naming policy, and the JSON file that it's read from.
 import json { Json }
 import ./address { Address, Domain }
+import ./directory
 import ./pattern { Pattern, Subject }
 import ./problems { Problems }
 import ./speller { Speller }
@@ -35,6 +36,10 @@ pub type Policy {
 fn read_companies(written: Map<Text, List<Text>>, edit problems: Problems) -> Map<Domain, Text> {
   var companies = Map<Domain, Text>()
   for name, domains in written {
+    if directory.read_name(name) is none {
+      problems.add("the company's name \"{name}\" has a control character")
+    }
+
     for text in domains {
       domain = Domain.read(text) else {
         problems.add("\"{text}\" isn't a domain")
