@@ -1,20 +1,7 @@
 # Notes
 
 ## Open questions
-- **Does a list grow when a list inside it is merged?** Here it doesn't. If managers@a includes
-  sales@a, and only the two sales lists are merged, managers@a reaches just the people that it
-  reached before. The same goes for a forward to sales@a. The other reading could send private mail
-  to people whom nobody chose.
-- **Who wins a collision?** The spec only says that input order doesn't. Here the earlier start date
-  wins, and then the old address that sorts first.
-- **Is ann@new "someone else's old address" if another Ann had ann@old?** Here it isn't, since whole
-  addresses are compared. So that rule matters when the new domain is one of the old ones.
-- **May a person's own address also be a forward?** Here it's refused, since it leaves open whom the
-  address should still reach.
-- **Should an outside address keep its capitals?** Here Bob@Out becomes bob@out, so that nobody is
-  reached twice. SMTP lets an outside server tell the two apart, though few do.
-- **Should a second run keep the addresses that the first gave out?** Here a run knows nothing of
-  earlier runs, so adding a person may give them an address that a namesake was already told of.
+None.
 
 ## Rules that must always hold
 1. Every old personal address still reaches the same person, and nobody else.
@@ -31,6 +18,11 @@
     warning says that they don't.
 
 ## Other rules
+- A merger widens only the lists that it names, and not a list or a forward that leads to one of them.
+- The earlier start date wins a collision, and then the old address that sorts first.
+- Whole addresses are compared, so ann@new isn't the old address of someone who had ann@old.
+- A person's own address can't also be a forward.
+- A run goes only by what it's given, and knows nothing of the addresses that an earlier run gave out.
 - Every address is written in lower case, even an outside one. Addresses are ASCII and unquoted, keep
   to SMTP's lengths, and don't start with #.
 - In a row's cell, a lone carriage return counts as a line break too.

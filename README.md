@@ -10,6 +10,10 @@ server's tables, a notice for each employee and sheets to review.
 The output folder has to be new or empty, and appears whole or not at all. The exit code is 1 for
 mistakes in the input, 2 for a wrong option or an unreadable file, and 3 if the output can't be written.
 
+**A second run with other staff may change addresses that were already announced.** A run goes only by
+what it's given, so someone who is added may get the address that a namesake was told of. Settle the
+directories before you send the notices, and compare addresses.csv after any later run.
+
 ## The directories
 Each company has a folder with three UTF-8 CSV files, as in [example/](example). Every file and
 column has to be there, though a file may have no rows. Other columns are ignored, but an address
