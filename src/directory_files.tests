@@ -154,6 +154,16 @@ test "a cell of addresses, or a note, may take several lines without the separat
   }
 }
 
+test "a line break, an @ and the separator may share a row, if no cell has all three" {
+  staff = "address,given,middle,family,started,aliases,office\n"
+    + "ann@a,Ann,\"May\tJo\",Lee,,,\"1 Quay Road,\nLeith\"\n"
+    + "bo@a,Bo,,Ng,,,\"ask ann@a, or call\"\n"
+  expect parse(:staff, staff).map(entry => entry.description())
+    == ["Ann May Jo Lee <ann@a>", "Bo Ng <bo@a>"]
+  expect parse(:lists, "address,aliases,members\nteam@a,,\"ann@a;\nbo@a\"\n")
+    == [list("team@a", "ann@a bo@a")]
+}
+
 test "members who spill into the next columns aren't dropped" {
   expect parse(:lists, "address,aliases,members,,\nl@a,,ann@a,bo@a,cy@a\n") fails Problems {
     messages: [`line 2: "bo@a" is in a column with no heading`],

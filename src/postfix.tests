@@ -61,6 +61,16 @@ test "postmaster gets one warning if its forward leads nowhere, and an old domai
   expect warnings(Plan(entries, policy_with("x"))) == unanswered("postmaster@new abuse@new")
 }
 
+test "with a forward for postmaster alone, just abuse gets a warning" {
+  entries = [
+    person("ann@a", "Ann Lee"),
+    list("it@a", "postmaster@new"),
+    forward("Postmaster@New", "ann@a"),
+  ]
+  policy = policy_with(`{given}`, more: `"reserved": ["abuse", "postmaster"]`)
+  expect warnings(Plan(entries, policy)) == unanswered("abuse@new")
+}
+
 test "a person or a list may answer for postmaster and abuse" {
   entries = [person("p@a", "Postmaster"), list("abuse@b", "p@a"), forward("postmaster@b", "")]
   expect warnings(Plan(entries, policy_with(`{given}`)))
