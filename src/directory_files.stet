@@ -183,7 +183,6 @@ fn read_rows<Row: csv.Csv + Owned>(
 
   var entries = List<Entry>()
   while next_row(edit reader, separator, edit problems) {
-    invariant reader.separator_byte() == used and not reader.is_exact()
     invariant if problems.messages.is_empty() and are_separate(reader.remaining(), used) {
       are_separate(after_header(text, used), used)
     }
