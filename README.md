@@ -118,7 +118,7 @@ table's text. They cover the runs that finish, and don't show that good input is
   comparison, and have tests of their own. One tries two stray quotes at every pair of places in a file.
 - Every control character is tried in each part of a person's name, and in a company's. A person's
   name is also checked for them whenever one is made.
-- Printing the warnings is tested, and so is saving the folder, with simulated crashes, disk failures
-  and a second run.
+- What the warnings say, and that they're printed, is tested on the example.
+- Saving the folder is tested with simulated crashes, disk failures and a second run.
 
 The tables haven't been loaded into a real Postfix.
