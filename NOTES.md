@@ -1,7 +1,9 @@
 # Notes
 
 ## Open questions
-None.
+- Should addresses.csv record aliases too? It has only each person's and list's `address`, so a
+  leaver's aliases aren't retired. If the new domain is an old one, a newcomer may be given one of
+  them. For now, a forward with that address prevents it.
 
 ## Rules that must always hold
 1. Every old personal address still reaches the same person, and nobody else.
@@ -16,13 +18,28 @@ None.
 10. No row is accepted that has a line break, an @ and its file's separator in one cell.
 11. After a run that succeeds, postmaster@ and abuse@ in the new domain each reach someone, or a
     warning says that they don't.
+12. Through any series of runs, each given the last one's addresses.csv, an address once given out
+    reaches only its rows' owner, a declared forward's targets, or nobody.
+13. A rerun on unchanged input, given the last addresses.csv, writes the same tables and prints no
+    change.
+14. The order of that sheet's rows decides nothing.
+15. Every addresses.csv that a run writes reads back rightly.
 
 ## Other rules
 - A merger widens only the lists that it names, and not a list or a forward that leads to one of them.
 - The earlier start date wins a collision, and then the old address that sorts first.
 - Whole addresses are compared, so ann@new isn't the old address of someone who had ann@old.
 - A person's own address can't also be a forward.
-- A run goes only by what it's given, and knows nothing of the addresses that an earlier run gave out.
+- A run knows of the addresses that earlier runs gave out only from the sheet that `--previous` names.
+- In that sheet, a kind may be in any case. Two rows that are just the same are refused too, unless
+  they're `earlier`. A pair with no owner that's there both as `earlier` and as another kind is
+  written once, as `retired`.
+- Someone with no address to keep may be given one from their own rows, if a pattern offers it.
+- An address that only goes on reaching its owner may be a reserved word, as an alias may.
+- A collision over an address from the sheet says that it's retired, or that it went to another
+  person or list in an earlier run. One over a kept address is worded as any other that's taken.
+- If a company's name has a line break, an @ and a comma, addresses.csv shows it on one line, since
+  rule 10 would refuse the sheet otherwise.
 - Every address is written in lower case, even an outside one. Addresses are ASCII and unquoted, keep
   to SMTP's lengths, and don't start with #.
 - In a row's cell, a lone carriage return counts as a line break too.
