@@ -1,4 +1,4 @@
-// Reads the three CSV files that make up a company's directory.
+// Reads the three CSV files that make up a company's directory, and other tables by the same rules.
 import csv
 import time
 import unicode
@@ -34,9 +34,9 @@ StaffRow is csv.Csv
 ListRow is csv.Csv
 ForwardRow is csv.Csv
 
-data BadCell { reason: Text }
+pub data BadCell { reason: Text }
 
-fn read_address(cell: Str) -> Address {
+pub fn read_address(cell: Str) -> Address {
   Address.read(unicode.trim(cell)) else fail BadCell { reason: "\"{cell}\" isn't a mail address" }
 }
 
@@ -160,10 +160,10 @@ spec fn after_header(text: [u8], separator: u8) -> [u8] {
   csv.after_records(csv.without_bom(text, true), separator, false, 1)
 }
 
-fn read_rows<Row: csv.Csv + Owned>(
+fn read_rows<Row: csv.Csv + Owned, Item: Owned>(
   text: Str,
-  to_entry: fn(Row) -> Entry fails BadCell,
-) -> List<Entry> {
+  to_item: fn(Row, Int) -> Item fails BadCell,
+) -> List<Item> {
   spec used = find_separator(text, csv.column_names<Row>()).byte
   claim if succeeds { are_separate(after_header(text, used), used) }
 
@@ -181,7 +181,7 @@ fn read_rows<Row: csv.Csv + Owned>(
 
   problems.fail_if_any()
 
-  var entries = List<Entry>()
+  var items = List<Item>()
   while next_row(edit reader, separator, edit problems) {
     invariant if problems.messages.is_empty() and are_separate(reader.remaining(), used) {
       are_separate(after_header(text, used), used)
@@ -194,11 +194,24 @@ fn read_rows<Row: csv.Csv + Owned>(
 
     if reader.row.all(cell => cell.is_blank()) { continue }
     row = reader.decode<Row>(csv.RecordOptions { trim_cells: true })
-    entries.push(to_entry(row)) catch e { problems.add("line {reader.line}: {e.reason}") }
+    items.push(to_item(row, reader.line)) catch e { problems.add("line {reader.line}: {e.reason}") }
   }
 
   problems.fail_if_any()
-  entries
+  items
+}
+
+// `to_item` gets each row and its line number. Every mistake is reported as one of the Problems.
+pub fn read_table<Row: csv.Csv + Owned, Item: Owned>(
+  text: Str,
+  to_item: fn(Row, Int) -> Item fails BadCell,
+) -> List<Item> {
+  read_rows<Row, Item>(text, to_item) catch e {
+    match e {
+      Problems(problems) => fail problems
+      else => fail Problems { messages: ["{e}"] }
+    }
+  }
 }
 
 spec fn rows_of(rows: [Entry], main: Address) -> [Entry] { rows.filter(row => row.address == main) }
@@ -252,19 +265,10 @@ pub proof fn row_order_decides_nothing(first: [Entry], second: [Entry], kind: Ki
   distinct_items_permute(one.map(entry => entry.sorted()), other.map(entry => entry.sorted()))
 }
 
-fn read_entries(kind: Kind, text: Str) -> List<Entry> {
-  match kind {
-    :staff => read_rows<StaffRow>(text, row => row.entry())
-    :lists => join_rows(read_rows<ListRow>(text, row => row.entry()), kind)
-    :forwards => join_rows(read_rows<ForwardRow>(text, row => row.entry()), kind)
-  }
-}
-
 pub fn parse(kind: Kind, text: Str) -> List<Entry> {
-  read_entries(kind, text) catch e {
-    match e {
-      Problems(problems) => fail problems
-      else => fail Problems { messages: ["{e}"] }
-    }
+  match kind {
+    :staff => read_table<StaffRow, Entry>(text, (row, _) => row.entry())
+    :lists => join_rows(read_table<ListRow, Entry>(text, (row, _) => row.entry()), kind)
+    :forwards => join_rows(read_table<ForwardRow, Entry>(text, (row, _) => row.entry()), kind)
   }
 }

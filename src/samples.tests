@@ -2,6 +2,7 @@
 import json
 import time
 import ./address { Address }
+import ./address_rows { Row, RowKind }
 import ./directory { Entry, Person }
 import ./policy { Policy }
 
@@ -45,4 +46,16 @@ pub fn policy_with(patterns: Str, domain: Str = "new", more: Str = "") -> Policy
   ]
   if more != "" { members.push(more) }
   Policy.read("\{{members.join(",")}}")
+}
+
+// Each of `lines` is an old address, a new address and a kind.
+pub fn sheet(lines: [Str]) -> List<Row> {
+  lines.map(line => {
+    [old_address, new_address, kind] = line.words().list() else panic("a row has three words")
+    Row {
+      old_address: at(old_address),
+      new_address: at(new_address),
+      kind: RowKind.from_name(kind) else panic("a test's kind is valid"),
+    }
+  })
 }
