@@ -99,7 +99,7 @@ fn find_separator(text: Str, columns: [Text]) -> Separator {
 
 // CSV reads all that's between two stray quotes, such as ditto marks, as one cell. A file can't
 // show whether such a cell was meant, so this is true of some honest ones too.
-fn may_hide_rows(cells: [Text], separator: u8) -> Bool {
+pub fn may_hide_rows(cells: [Text], separator: u8) -> Bool {
   cells.any(cell => (cell.has('\n') or cell.has('\r')) and cell.has('@') and cell.has(separator))
 }
 

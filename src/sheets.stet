@@ -1,7 +1,9 @@
 // The spreadsheets that administrators review before they install the tables.
 import csv
+import unicode
 import ./address { Address }
 import ./address_book { holder_of }
+import ./directory_files
 import ./plan { Plan }
 import ./reach
 import ./routing
@@ -21,6 +23,11 @@ fn company_of(plan: Plan, address: Address) -> Text {
   plan.book.policy.companies.get(address.domain()) else "(outside)"
 }
 
+// A later run would take some cells for a sign of stray quotes, and refuse the whole sheet.
+fn safe_to_read_back(cell: Text) -> Text {
+  if directory_files.may_hide_rows([cell], ',') { unicode.words(cell).join(" ") } else { cell }
+}
+
 // A row for each person and list, which says why it didn't get its first choice.
 pub fn new_addresses(plan: Plan) -> Text {
   var sheet = csv.Writer.for_people(',')
@@ -31,7 +38,7 @@ pub fn new_addresses(plan: Plan) -> Text {
       Text(plan.new_address(entry.address) else panic("every person and list has a new address")),
       if entry.role is :person(_) { "person" } else { "list" },
       name_of(plan, entry.address),
-      company_of(plan, entry.address),
+      safe_to_read_back(company_of(plan, entry.address)),
       plan.collisions.get(:entry(entry.address))?.explanation() else "",
     ])
   }

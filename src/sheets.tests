@@ -1,4 +1,7 @@
-import ./samples { list, person, policy_with }
+import json
+import ./address_rows
+import ./policy { Policy }
+import ./samples { list, person, policy_with, sheet }
 
 fn sample_plan() -> Plan {
   entries = [
@@ -44,4 +47,23 @@ test "a collision over a number is explained too" {
     "ak@a|ann2@new|person|Ann Kay|Ash|",
     "al@a|ann3@new|person|Ann Lee|Ash|ann2@new went to another person or list",
   ]
+}
+
+fn read_back(plan: Plan) -> List<address_rows.Row> {
+  address_rows.parse(new_addresses(plan), plan.book.policy.domain)
+}
+
+test "an address is read back as it was, whatever signs it starts with" {
+  signs = ["", "'", "+", "-", "=", "|", "%", "1"]
+  local = "{signs[each(1..8)]}{signs[each(0..8)]}{signs[each(0..8)]}{each("", "x")}"
+  policy = policy_with("x", more: "\"mergers\": \{\"{local}\": [\"{local}@a\"]}")
+  expect read_back(Plan([list("{local}@a", "")], policy)) == sheet(["{local}@a {local}@new list"])
+}
+
+test "no company's name keeps the sheet from being read back" {
+  name = "Ash, Elm{each("\n", "\r", "\r\n")}@ Leith"
+  policy = Policy.read(
+    "\{\"domain\": \"new\", \"companies\": \{{json.quote(name)}: [\"a\"]}, \"person_patterns\": [\"x\"]}"
+  )
+  expect read_back(Plan([person("al@a", "Ann, @Lee")], policy)) == sheet(["al@a x@new person"])
 }
