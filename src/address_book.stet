@@ -10,7 +10,7 @@ import ./problems { Problems }
 pub type Holder = entry(Address) | merger(Address)
 
 // Why an address can't be given to someone.
-pub type Obstacle = reserved | taken | old_address_of(Holder)
+pub type Obstacle = reserved | taken | old_address_of(Holder) | announced_for(Holder) | retired
 
 pub type AddressBook {
   pub readonly directory: Directory,
@@ -18,6 +18,10 @@ pub type AddressBook {
   pub readonly mergers: Mergers,
   pub readonly new_addresses: Map<Holder, Address> = Map(),
   pub readonly new_holders: Map<Address, Holder> = Map(),
+
+  // What earlier runs gave out: the addresses that still reach their owners, and those that don't.
+  pub readonly announced: Map<Address, Holder> = Map(),
+  pub readonly retired: Set<Address> = Set(),
 }
   claim mergers.are_declared(@mergers, @policy.mergers, @directory)
   claim every holder, address in @new_addresses { @new_holders.get(address) == holder }
@@ -83,13 +87,26 @@ fn AddressBook.old_holder(self, address: Address) -> Holder? {
 }
 
 pub fn AddressBook.holder(self, address: Address) -> Holder? {
-  if @new_holders.get(address) is some(holder) { holder } else { @old_holder(address) }
+  @new_holders.get(address) else @old_holder(address) else @announced.get(address)
+}
+
+fn AddressBook.is_forward(self, holder: Holder) -> Bool {
+  holder is :entry(main) and @directory.entries.get(main)?.role is some(:forward(_))
+}
+
+pub fn AddressBook.describe(self, holder: Holder) -> Text {
+  match holder {
+    :entry(main) => @directory.entries[main].description()
+    :merger(name) => "the merger {name}"
+  }
 }
 
 fn AddressBook.obstacle(self, holder: Holder, address: Address) -> Obstacle? {
   if @policy.reserved.has(address) { return :reserved }
   if @old_holder(address) is some(other) and other != holder { return :old_address_of(other) }
-  if @new_holders.has(address) { :taken } else { none }
+  if @new_holders.has(address) { return :taken }
+  if @announced.get(address) is some(other) and other != holder { return :announced_for(other) }
+  if @retired.has(address) { :retired } else { none }
 }
 
 // Gives the address out, or else returns why it can't be.
@@ -102,5 +119,22 @@ pub fn AddressBook.give(edit self, holder: Holder, address: Address) -> Obstacle
   if @obstacle(holder, address) is some(obstacle) { return obstacle }
   @new_addresses[holder] = address
   @new_holders[address] = holder
+  none
+}
+
+// Has an address go on reaching the person or list `main`, or else returns who else has it.
+pub fn AddressBook.set_aside(edit self, main: Address, address: Address) -> Holder? {
+  require address.domain() == @policy.domain
+
+  holder = holder_of(@mergers, main)
+  if @holder(address) is some(other) and other != holder { return other }
+  @announced[address] = holder
+  none
+}
+
+// Keeps an address from ever being given out, or else returns who has it. A forward may have it.
+pub fn AddressBook.retire(edit self, address: Address) -> Holder? {
+  if @holder(address) is some(other) and not @is_forward(other) { return other }
+  @retired.add(address)
   none
 }

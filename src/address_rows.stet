@@ -9,6 +9,11 @@ pub type RowKind = person | list | retired | earlier
 
 pub data Row { old_address: Address, new_address: Address, kind: RowKind }
 
+// By old address and then new. Of the rows for one pair, those that are `earlier` come last.
+pub fn in_order(rows: [Row]) -> List<Row> {
+  rows.sorted_by(row => (row.old_address, row.new_address, Int(row.kind)))
+}
+
 data Cells { old_address: Text, new_address: Text, kind: Text }
 
 Cells is csv.Csv { old_address as "old address", new_address as "new address" }

@@ -1,7 +1,9 @@
 // Chooses the new addresses, and settles collisions.
 import ./address { Address }
 import ./address_book { AddressBook, Holder, Obstacle, needs_own_address }
+import ./address_rows { Row }
 import ./directory { Entry }
+import ./history
 import ./pattern { Choice, NamePart, Pattern }
 import ./policy { Policy }
 import ./problems { Problems }
@@ -19,7 +21,7 @@ spec fn may_apply(holder: Holder, book: AddressBook) -> Bool {
 }
 
 // How far a series such as ann.lee2, ann.lee3 has been used, so that it's only searched once.
-// `kept` has the first number that was passed over for making each holder's old address.
+// `kept` has the first number that was passed over for making an address of each holder's.
 data Series { next: Int = first_number, kept: Map<Holder, Int> = Map() }
 
 // Earlier start dates come first, and unknown ones last. The old address breaks a tie.
@@ -88,7 +90,9 @@ fn Series.give_lowest(edit self, edit book: AddressBook, holder: Holder, before:
     address = book.policy.domain.address("{before}{number}{after}") else return
     @next += 1
     obstacle = book.give(holder, address) else return
-    if obstacle is :old_address_of(owner) { _ = @kept.get_or_insert(owner, number) }
+    if obstacle is :old_address_of(owner) | :announced_for(owner) {
+      _ = @kept.get_or_insert(owner, number)
+    }
   }
 }
 
@@ -130,14 +134,17 @@ pub fn Collision.explanation(self) -> Text {
     :reserved => "{@wanted} is reserved"
     :taken => "{@wanted} went to another person or list"
     :old_address_of(_) => "{@wanted} is the old address of another person, list or forward"
+    :announced_for(_) => "{@wanted} went to another person or list in an earlier run"
+    :retired => "{@wanted} is a retired address"
   }
 }
 
-// Serves the mergers, which the policy names outright, then the people, and then the other lists.
-// Whoever no pattern suits is left without an address.
+// Serves the mergers, which the policy names outright, then whoever keeps an address, then the
+// other people, and then the other lists. Whoever no pattern suits is left without an address.
 pub fn give_out_addresses(
   edit book: AddressBook,
   edit problems: Problems,
+  previous: [Row] = [],
 ) -> Map<Holder, Collision> {
   policy = book.policy
   for wanted, _ in policy.mergers {
@@ -146,12 +153,16 @@ pub fn give_out_addresses(
     }
   }
 
+  history.carry_over(edit book, previous, edit problems)
+
   var collisions = Map<Holder, Collision>()
   for (entries, patterns) in [
     (people_by_seniority(book), policy.person_patterns),
     (unmerged_lists(book), policy.list_patterns),
   ] {
-    applicants = entries.map(entry => Applicant(entry, patterns, policy, edit problems))
+    // The name of someone who keeps an address doesn't even have to be spelled.
+    waiting = entries.filter(entry => not book.new_addresses.has(:entry(entry.address)))
+    applicants = waiting.map(entry => Applicant(entry, patterns, policy, edit problems))
     give_by_patterns(edit book, applicants, patterns, edit collisions)
   }
 

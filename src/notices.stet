@@ -50,7 +50,13 @@ fn section(heading: Str, items: [Text]) -> Text {
   "{heading}\n\n{items.map(item => "    {item}").join("\n")}"
 }
 
-fn Notice.new(plan: Plan, entry: Entry, person: Person, lists: [Text]) -> Notice {
+fn Notice.new(
+  plan: Plan,
+  entry: Entry,
+  person: Person,
+  announced: [Address],
+  lists: [Text],
+) -> Notice {
   mailbox = routing.mailbox(plan, entry.address)
   heading = if mailbox == entry.address {
     "Your mail address stays the same:"
@@ -63,7 +69,8 @@ fn Notice.new(plan: Plan, entry: Entry, person: Person, lists: [Text]) -> Notice
     paragraphs.push("Please note that {collision.explanation()}.")
   }
 
-  former = Set.of(entry.addresses()).keys().filter(address => address != mailbox).sorted()
+  former =
+    Set.of(entry.addresses() + announced).keys().filter(address => address != mailbox).sorted()
   if not former.is_empty() {
     paragraphs.push(
       section("You will still get mail that is sent to:", former.map(address => Text(address)))
@@ -79,8 +86,9 @@ fn Notice.new(plan: Plan, entry: Entry, person: Person, lists: [Text]) -> Notice
 
 pub fn for_everyone(plan: Plan) -> List<Notice> {
   lists = memberships(plan)
+  announced = plan.announced_by_holder()
   plan.book.directory.entries.filter_map((main, entry) => {
     :person(person) = entry.role else return none
-    some(Notice(plan, entry, person, lists.get(main) else []))
+    some(Notice(plan, entry, person, announced.get(:entry(main)) else [], lists.get(main) else []))
   })
 }

@@ -1,13 +1,18 @@
 // The finished assignment, in which every person and every list has a new address.
 import ./address { Address }
 import ./address_book { AddressBook, Holder, holder_of }
+import ./address_rows { Row }
 import ./directory { Directory, Entry, are_alike }
 import ./mergers
 import ./naming { Collision }
 import ./policy { Policy }
 import ./problems { Problems }
 
-pub type Plan { pub readonly book: AddressBook, pub readonly collisions: Map<Holder, Collision> }
+pub type Plan {
+  pub readonly book: AddressBook,
+  pub readonly collisions: Map<Holder, Collision>,
+  pub readonly previous: List<Row>,  // The last run's sheet, sorted.
+}
   claim everyone_has_an_address(@book)
   claim mergers.are_carried_out(@book.mergers, @book.policy.mergers, @book.directory)
   claim every _, entry in @book.directory.entries {
@@ -89,7 +94,7 @@ fn check_addresses(book: AddressBook, edit problems: Problems) {
   }
 }
 
-pub fn Plan.new(entries: [Entry], take policy: Policy) -> Plan {
+pub fn Plan.new(entries: [Entry], take policy: Policy, previous: [Row] = []) -> Plan {
   claim if succeeds { identical(result.book.policy, old policy) }
 
   // Nobody is left out.
@@ -114,7 +119,7 @@ pub fn Plan.new(entries: [Entry], take policy: Policy) -> Plan {
     }
   }
 
-  Plan.for_directory(Directory(entries), policy)
+  Plan.for_directory(Directory(entries), policy, address_rows.in_order(previous))
 }
 
 fn plan_unless_refused(entries: [Entry], policy: Policy) -> Plan? {
@@ -132,7 +137,11 @@ pub proof fn input_order_decides_nothing(first: [Entry], second: [Entry], policy
   directory.order_is_forgotten(first, second)
 }
 
-fn Plan.for_directory(take directory: Directory, take policy: Policy) -> Plan {
+fn Plan.for_directory(
+  take directory: Directory,
+  take policy: Policy,
+  take previous: List<Row>,
+) -> Plan {
   claim if succeeds {
     identical(result.book.directory, old directory) and identical(result.book.policy, old policy)
   }
@@ -140,16 +149,21 @@ fn Plan.for_directory(take directory: Directory, take policy: Policy) -> Plan {
   var problems = Problems {}
   check_domains(directory, policy, edit problems)
   var book = AddressBook(directory, policy, edit problems)
-  collisions = naming.give_out_addresses(edit book, edit problems)
+  collisions = naming.give_out_addresses(edit book, edit problems, previous)
   problems.fail_if_any()
 
   check_addresses(book, edit problems)
   problems.fail_if_any()
-  Plan { book, collisions }
+  Plan { book, collisions, previous }
 }
 
 // The new address of a person or a list, by its main old one. Forwards and outsiders have none.
 pub fn Plan.new_address(self, main: Address) -> Address? {
   if not @book.directory.entries.has(main) { return none }
   @book.new_addresses.get(holder_of(@book.mergers, main))
+}
+
+// The addresses that earlier runs gave to each holder. They serve as its aliases do.
+pub fn Plan.announced_by_holder(self) -> Map<Holder, List<Address>> {
+  @book.announced.keys().group_by(address => @book.announced[address])
 }

@@ -82,7 +82,9 @@ fn alias_rows(plan: Plan) -> List<(Text, Text)> {
     }
   }
 
-  addresses = Set.of(plan.book.directory.owners.keys() + plan.book.new_holders.keys()).into_list()
+  held =
+    plan.book.directory.owners.keys() + plan.book.new_holders.keys() + plan.book.announced.keys()
+  addresses = Set.of(held).into_list()
   prove addresses.all_distinct(each => each)
   prove every address: Address { addresses.has(address) or plan.book.holder(address) is none }
   var rows = List<(Text, Text)>()
@@ -135,10 +137,11 @@ pub fn aliases(plan: Plan) -> Text {
 
 // Mail that someone still sends from an old address leaves under their new one.
 pub fn senders(plan: Plan) -> Text {
+  announced = plan.announced_by_holder()
   var rows = List<(Text, Text)>()
   for entry in plan.book.directory.staff() {
     mailbox = routing.mailbox(plan, entry.address)
-    for address in Set.of(entry.addresses()) {
+    for address in Set.of(entry.addresses() + (announced.get(:entry(entry.address)) else [])) {
       if address != mailbox { rows.push((Text(address), Text(mailbox))) }
     }
   }
