@@ -3,7 +3,9 @@ import csv
 import unicode
 import ./address { Address }
 import ./address_book { holder_of }
+import ./address_rows { Row }
 import ./directory_files
+import ./history
 import ./plan { Plan }
 import ./reach
 import ./routing
@@ -28,19 +30,45 @@ fn safe_to_read_back(cell: Text) -> Text {
   if directory_files.may_hide_rows([cell], ',') { unicode.words(cell).join(" ") } else { cell }
 }
 
-// A row for each person and list, which says why it didn't get its first choice.
+fn todays_rows(plan: Plan) -> List<Row> {
+  (plan.book.directory.staff() + plan.book.directory.lists()).map(entry => Row {
+    old_address: entry.address,
+    new_address: plan.new_address(entry.address)
+      else panic("every person and list has a new address"),
+    kind: if entry.role is :person(_) { :person } else { :list },
+  })
+}
+
+// Each pair of addresses from the last sheet that isn't in today's rows, once.
+fn carried_rows(plan: Plan) -> List<Row> {
+  var rows = plan.previous.filter(row => plan.new_address(row.old_address) != row.new_address)
+
+  // A pair's first row is only `earlier` if all its rows are.
+  rows.dedup_by(row => (row.old_address, row.new_address))
+  rows.map(row => {
+    is_retired = history.owner(plan.book.directory, row) is none and row.kind != :earlier
+    Row { ..row, kind: if is_retired { :retired } else { :earlier } }
+  })
+}
+
+// A row for each person and list, which says why it didn't get its first choice. The rows after
+// those are for the next run, which is given no older sheet.
 pub fn new_addresses(plan: Plan) -> Text {
   var sheet = csv.Writer.for_people(',')
   sheet.write_row(["old address", "new address", "kind", "name", "company", "collision"])
-  for entry in plan.book.directory.staff() + plan.book.directory.lists() {
+  for row in todays_rows(plan) {
     sheet.write_row([
-      Text(entry.address),
-      Text(plan.new_address(entry.address) else panic("every person and list has a new address")),
-      if entry.role is :person(_) { "person" } else { "list" },
-      name_of(plan, entry.address),
-      safe_to_read_back(company_of(plan, entry.address)),
-      plan.collisions.get(:entry(entry.address))?.explanation() else "",
+      Text(row.old_address),
+      Text(row.new_address),
+      row.kind.name,
+      name_of(plan, row.old_address),
+      safe_to_read_back(company_of(plan, row.old_address)),
+      plan.collisions.get(:entry(row.old_address))?.explanation() else "",
     ])
+  }
+
+  for row in carried_rows(plan) {
+    sheet.write_row([Text(row.old_address), Text(row.new_address), row.kind.name, "", "", ""])
   }
 
   finish(sheet)

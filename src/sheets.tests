@@ -1,5 +1,4 @@
 import json
-import ./address_rows
 import ./policy { Policy }
 import ./samples { list, person, policy_with, sheet }
 
@@ -49,7 +48,7 @@ test "a collision over a number is explained too" {
   ]
 }
 
-fn read_back(plan: Plan) -> List<address_rows.Row> {
+fn read_back(plan: Plan) -> List<Row> {
   address_rows.parse(new_addresses(plan), plan.book.policy.domain)
 }
 
@@ -66,4 +65,26 @@ test "no company's name keeps the sheet from being read back" {
     "\{\"domain\": \"new\", \"companies\": \{{json.quote(name)}: [\"a\"]}, \"person_patterns\": [\"x\"]}"
   )
   expect read_back(Plan([person("al@a", "Ann, @Lee")], policy)) == sheet(["al@a x@new person"])
+}
+
+test "after today's rows, the sheet has each other pair from the last one, once and in order" {
+  previous = sheet([
+    "gone@a x@new earlier",
+    "gone@a x@new person",
+    "gone@a w@new earlier",
+    "annie@a z@new retired",
+    "al@a y@new earlier",
+    "al@a y@new earlier",
+    "al@a lee@new earlier",
+    "al@a lee@new person",
+  ])
+  entries = [person("al@a annie@a", "Ann Lee")]
+  plan = Plan(entries, policy_with(`{given}`), each(previous, previous.reversed()))
+  expect rows(new_addresses(plan)) == [
+    "al@a|lee@new|person|Ann Lee|Ash|",
+    "al@a|y@new|earlier|||",
+    "annie@a|z@new|earlier|||",
+    "gone@a|w@new|earlier|||",
+    "gone@a|x@new|retired|||",
+  ]
 }
