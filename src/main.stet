@@ -1,7 +1,9 @@
-// mailmaps FIRST SECOND --policy FILE --out FOLDER
+// mailmaps FIRST SECOND --policy FILE --out FOLDER [--previous FILE]
 import cli
 import io
 import system
+import ./address_rows { Row }
+import ./changes
 import ./directory { Entry }
 import ./directory_files { Kind }
 import ./output
@@ -17,10 +19,11 @@ const exit_unwritten = 3
 // Gives two merging companies' staff and lists new mail addresses. Each company's directory is a
 // folder with staff.csv, lists.csv and forwards.csv.
 data Options {
-  first: cli.File,   // one company's directory
-  second: cli.File,  // the other company's directory
-  policy: cli.File,  // the naming policy, in JSON
-  out: cli.File,     // a new or empty folder for the results
+  first: cli.File,      // one company's directory
+  second: cli.File,     // the other company's directory
+  policy: cli.File,     // the naming policy, in JSON
+  out: cli.File,        // a new or empty folder for the results
+  previous: cli.File?,  // the last run's addresses.csv, to keep the addresses that it gave out
 }
 
 Options is cli.Cli { first as "FIRST", second as "SECOND", out as "--out FOLDER" }
@@ -53,10 +56,15 @@ fn read_plan(options: Options) -> Plan {
     }
   }
 
-  policy =
-    parse_file(options.policy.path(), edit problems, text => Policy.read(text)) else fail problems
+  policy = parse_file(options.policy.path(), edit problems, text => Policy.read(text))
+  previous = match options.previous {
+    none => some(List<Row>())
+    some(file) =>
+      parse_file(file.path(), edit problems, text => address_rows.parse(text, policy?.domain))
+  }
+
   problems.fail_if_any()
-  Plan(entries, policy)
+  Plan(entries, policy else fail problems, previous else fail problems)
 }
 
 fn main() -> u8 {
@@ -80,5 +88,9 @@ fn main() -> u8 {
   }
 
   for warning in postfix.warnings(plan) { say("warning: {warning}") }
+  if options.previous is not none {
+    for line in changes.since_last_run(plan) { Console.print(line) }
+  }
+
   0
 }

@@ -174,3 +174,183 @@ test "two runs into one folder act as if one ran after the other" with scenarios
 test "whatever fails, the output is whole or absent" with scenarios {
   with_example(() => check_all_or_nothing(usual))
 }
+
+// The rest are about later runs, of the companies Ash and Birch.
+const full_names = `"person_patterns": ["{given}.{family}", "{given}.{family}{n}"]`
+const later = "a b --policy policy.json --out maps --previous last.csv"
+
+fn write_policy(domain: Str, settings: Str = full_names) {
+  fixed = `"companies": {"Ash": ["a.example"], "Birch": ["b.example"]}, `
+    + `"reserved": ["abuse", "postmaster"]`
+  write_file("policy.json", "\{\"domain\": \"{domain}\", {fixed}, {settings}}")
+}
+
+fn write_company(folder: Str, staff: Str = "", lists: Str = "", forwards: Str = "") {
+  write_file("{folder}/staff.csv", "address,given,middle,family,started,aliases\n{staff}")
+  write_file("{folder}/lists.csv", "address,aliases,members\n{lists}")
+  write_file("{folder}/forwards.csv", "address,targets\n{forwards}")
+}
+
+fn write_last_sheet(rows: [Str]) {
+  write_file("last.csv", "old address,new address,kind\n{rows.join("\n")}\n")
+}
+
+fn changes_printed(command: Str) -> List<Text> {
+  outcome = run_command(command)
+  expect outcome.exit_code == 0
+  outcome.stdout.lines().map(line => copy line)
+}
+
+fn expect_refusal(message: Str) {
+  expect run_command(later) == CommandResult { exit_code: 1, stderr: "mailmaps: {message}\n" }
+  expect read_file("maps/addresses.csv") is none
+}
+
+test "addresses stay through three runs, as staff join, leave and come back" with scenarios {
+  with_example(() => {
+    write_policy("n.example")
+    write_company("a", "ann@a.example,Ann,,Lee,2020-01-01,")
+    write_company("b", "al@b.example,Ann,,Lee,2001-01-01,\ncy@b.example,Bo,,Ng,2026-12-01,")
+    write_file(
+      "last.csv",
+      "\u{feff}old address,new address,kind,name,company,collision\r\n"
+        + `"ann@a.example","ann.lee@n.example","person","Ann Lee","Ash",""`
+        + "\r\n"
+        + `"bo@a.example","bo.ng@n.example","person","Bo Ng","Ash",""`
+        + "\r\n",
+    )
+    expect changes_printed(later) == [
+      "al@b.example: none -> ann.lee2@n.example",
+      "bo@a.example: bo.ng@n.example -> none",
+      "cy@b.example: none -> bo.ng2@n.example",
+    ]
+
+    staff = "ann@a.example,Ann,,Roy,2020-01-01,\n+di@a.example,Bo,,Ng,1999-01-01,\n"
+    write_company("a", staff)
+    expect changes_printed("a b --policy policy.json --out maps2 --previous maps/addresses.csv")
+      == ["+di@a.example: none -> bo.ng3@n.example"]
+
+    write_policy("n.example", `"person_patterns": ["{g}{family}"]`)
+    write_company("a", staff + "BO@a.example,Robert,,Ng,,")
+    expect changes_printed("a b --policy policy.json --out maps3 --previous maps2/addresses.csv")
+      == ["bo@a.example: none -> bo.ng@n.example"]
+  })
+}
+
+test "a new main address and a new merger leave their earlier addresses taken" with scenarios {
+  with_example(() => {
+    merger = `"mergers": {"everyone": ["all@a.example", "all@b.example"]}`
+    write_policy("n.example", "{full_names}, {merger}")
+    write_company("a", "ann.roy@a.example,Ann,,Roy,,ann@a.example", "all@a.example,,ann@a.example")
+    lists = "all@b.example,,al@b.example\nall-birch@b.example,,al@b.example"
+    write_company("b", "al@b.example,Ann,,Lee,,", lists)
+    write_last_sheet([
+      "all@b.example,all-birch@n.example,list",
+      "ann@a.example,ann.lee@n.example,person",
+      "all@a.example,all@n.example,list",
+    ])
+    expect changes_printed(later) == [
+      "al@b.example: none -> ann.lee2@n.example",
+      "all-birch@b.example: none -> all-birch-birch@n.example",
+      "all@a.example: all@n.example -> everyone@n.example",
+      "all@b.example: all-birch@n.example -> everyone@n.example",
+      "ann.roy@a.example: none -> ann.roy@n.example",
+      "ann@a.example: ann.lee@n.example -> none",
+    ]
+  })
+}
+
+test "in a kept domain, a leaver's old address is retired, but a merger's isn't" with scenarios {
+  with_example(() => {
+    patterns = `"person_patterns": ["{given}", "{given}.{family}", "{given}{n}"]`
+    write_policy("a.example", patterns + `, "mergers": {"sales": ["sales@b.example"]}`)
+    write_company("a", "ann@a.example,Ann,,Lee,,", forwards: "bo.ng@a.example,ann@a.example")
+    write_company("b", "bo@b.example,Bo,,Ng,,", "sales@b.example,,bo@b.example")
+    write_last_sheet([
+      "ann@a.example,ann@a.example,person",
+      "bo@a.example,bo.ng@a.example,person",
+      "sales@a.example,sales@a.example,list",
+      "sales@b.example,sales@a.example,list",
+    ])
+    expect changes_printed(later) == [
+      "bo@a.example: bo.ng@a.example -> none",
+      "bo@b.example: none -> bo2@a.example",
+      "sales@a.example: sales@a.example -> none",
+    ]
+  })
+}
+
+test "lists that shared an address can't just be parted" with scenarios {
+  with_example(() => {
+    write_policy("n.example")
+    write_company("a", "ann@a.example,Ann,,Lee,,", "sales@a.example,,ann@a.example")
+    write_company("b", lists: "sales@b.example,,x@out.example")
+    write_last_sheet([
+      "ann@a.example,ann.lee@n.example,person",
+      "sales@a.example,sales@n.example,list",
+      "sales@b.example,sales@n.example,list",
+    ])
+    expect_refusal(
+      "sales@n.example can't go on reaching the list sales@b.example, "
+        + "since it also belongs to the list sales@a.example"
+    )
+  })
+}
+
+test "a retired address can't become an alias" with scenarios {
+  with_example(() => {
+    write_policy("a.example")
+    write_company("a", "cy@a.example,Cy,,Oh,,Bo.Ng@a.example")
+    write_company("b")
+    write_last_sheet(["bo@b.example,bo.ng@a.example,retired"])
+    expect_refusal("bo.ng@a.example is retired, so it can't belong to Cy Oh <cy@a.example>")
+  })
+}
+
+test "someone's earlier address can't become a forward" with scenarios {
+  with_example(() => {
+    write_policy("n.example")
+    write_company("a", "ann@a.example,Ann,,Roy,,\nbo@a.example,Bo,,Ng,,")
+    write_company("b", forwards: "ann.lee@n.example,bo@a.example")
+    write_last_sheet([
+      "ann@a.example,ann.roy@n.example,person",
+      "ann@a.example,ann.lee@n.example,earlier",
+    ])
+    expect_refusal(
+      "ann.lee@n.example can't go on reaching Ann Roy <ann@a.example>, "
+        + "since it also belongs to the forward ann.lee@n.example"
+    )
+  })
+}
+
+test "the sheet's mistakes are reported under its name, along with the policy's" with scenarios {
+  with_example(() => {
+    write_company("a")
+    write_company("b")
+    write_last_sheet(["ann@a.example,ann@a.example,person"])
+    write_policy("n.example")
+    expect_refusal("last.csv: line 2: the new address ann@a.example isn't in n.example")
+
+    write_last_sheet(["ann,ann@a.example,person"])
+    write_policy("a b")
+    expect_refusal(
+      "policy.json: \"a b\" isn't a domain\nmailmaps: last.csv: line 2: \"ann\" isn't a mail address"
+    )
+  })
+}
+
+test "a missing sheet is an error" with scenarios {
+  with_example(() => {
+    expect run_command("{usual} --previous nowhere")
+      == CommandResult { exit_code: 2, stderr: "mailmaps: nowhere: no such file or folder\n" }
+  })
+}
+
+test "no change is printed unless the results were saved" with scenarios {
+  with_example(() => {
+    write_last_sheet([])
+    outcome = run_command("harbor pine --policy policy.json --out pine --previous last.csv")
+    expect (outcome.exit_code, outcome.stdout) == (3, "")
+    expect changes_printed("{usual} --previous last.csv").size == 12
+  })
+}

@@ -30,7 +30,7 @@ fn safe_to_read_back(cell: Text) -> Text {
   if directory_files.may_hide_rows([cell], ',') { unicode.words(cell).join(" ") } else { cell }
 }
 
-fn todays_rows(plan: Plan) -> List<Row> {
+pub fn todays_rows(plan: Plan) -> List<Row> {
   (plan.book.directory.staff() + plan.book.directory.lists()).map(entry => Row {
     old_address: entry.address,
     new_address: plan.new_address(entry.address)
