@@ -2,9 +2,68 @@
 // calls none of the program's code. output.tests compares the program's files with it.
 import ./worlds { World, every_slot, olds }
 
-// Whether a merger's name is reserved, or is an old address of anything but its own lists.
-pub fn is_refused(world: World) -> Bool {
-  every_slot().any(slot => {
+// A row of the last run's sheet. `slot` is that of its old address.
+pub data SheetRow { slot: Int, address: Text, kind: Text }
+
+fn row_owner(world: World, row: SheetRow) -> Int? {
+  owner = try world.owner(row.slot)
+  if world.use_of(owner) is :forward(_) { none } else { owner }
+}
+
+// The entry that has an address in the directories.
+fn entry_with(world: World, address: Text) -> Int? { world.owner(try olds.find(address)) }
+
+fn count_as_one(world: World, first: Int, second: Int) -> Bool {
+  first == second or (world.merger(first) is some(name) and world.merger(second) == name)
+}
+
+fn owners_of(world: World, previous: [SheetRow], address: Text) -> List<Int> {
+  previous.filter(row => row.address == address).filter_map(row => row_owner(world, row))
+}
+
+fn kept_address(world: World, previous: [SheetRow], slot: Int) -> Text? {
+  if world.use_of(slot) is not :person(_, _) | :list(_, none) { return none }
+  previous.first_where(row => row.slot == slot and row.kind != "earlier")?.address
+}
+
+fn retired_addresses(world: World, previous: [SheetRow]) -> List<Text> {
+  previous
+    .filter(row => row_owner(world, row) is none)
+    .flat_map(row => [olds[row.slot], row.address].map(address => copy address))
+    .filter(address => owners_of(world, previous, address).is_empty())
+}
+
+// The entry that has an address in the directories, and the lists whose merger is named so.
+fn claimants(world: World, address: Text) -> List<Int> {
+  every_slot().filter(slot => {
+    entry_with(world, address) == slot
+      or (world.merger(slot) is some(name) and "{name}@{world.domain()}" == address)
+  })
+}
+
+fn sheet_is_refused(world: World, previous: [SheetRow]) -> Bool {
+  for row in previous {
+    if not row.address.ends_with("@{world.domain()}") { return true }
+    if previous.count(other => other.slot == row.slot and other.kind != "earlier") > 1 {
+      return true
+    }
+
+    owner = row_owner(world, row) else continue
+    rivals = owners_of(world, previous, row.address) + claimants(world, row.address)
+    if rivals.any(rival => not count_as_one(world, owner, rival)) { return true }
+    if world.reserves_bo and kept_address(world, previous, owner) == "bo@{world.domain()}" {
+      return true
+    }
+  }
+
+  retired_addresses(world, previous)
+    .any(address => claimants(world, address).any(slot => world.use_of(slot) is not :forward(_)))
+}
+
+// Whether the sheet is refused, or a merger's name is reserved or is an old address of anything but
+// its own lists.
+pub fn is_refused(world: World, previous: [SheetRow] = []) -> Bool {
+  sheet_is_refused(world, previous) or every_slot().any(slot => {
     merger = world.merger(slot) else return false
     if merger == :bo and world.reserves_bo { return true }
     olds.find("{merger}@{world.domain()}") is some(at)
@@ -15,28 +74,47 @@ pub fn is_refused(world: World) -> Bool {
 
 // `given` has the new address of each person's and list's slot, and `collisions` says why that
 // isn't its first choice.
-pub data Model { world: World, given: Map<Int, Text>, collisions: Map<Int, Text> }
+pub data Model {
+  world: World,
+  previous: List<SheetRow>,
+  given: Map<Int, Text>,
+  collisions: Map<Int, Text>,
+}
 
-fn obstacle(world: World, given: Map<Int, Text>, slot: Int, address: Text) -> Text? {
+fn obstacle(
+  world: World,
+  previous: [SheetRow],
+  given: Map<Int, Text>,
+  slot: Int,
+  address: Text,
+) -> Text? {
   if world.reserves_bo and address.starts_with("bo@") { return "{address} is reserved" }
   if olds.find(address) is some(at) and world.owner(at) is some(owner) and owner != slot {
     return "{address} is the old address of another person, list or forward"
   }
 
-  if given.values().has(address) { "{address} went to another person or list" } else { none }
+  if given.values().has(address) { return "{address} went to another person or list" }
+  if owners_of(world, previous, address).any(owner => owner != slot) {
+    return "{address} went to another person or list in an earlier run"
+  }
+
+  if retired_addresses(world, previous).has(address) { return "{address} is a retired address" }
+  none
 }
 
-pub fn Model.new(world: World) -> Model {
+pub fn Model.new(world: World, previous: [SheetRow] = []) -> Model {
   // Each wish is a round, a year that ranks it in that round, a slot, and what it would accept.
   var given = Map<Int, Text>(), wishes = List<(Int, Int, Int, List<Text>)>()
   for slot in every_slot() {
     used = world.use_of(slot)
-    if used is :list(_, some(merger)) {
+    if kept_address(world, previous, slot) is some(kept) {
+      given[slot] = kept
+    } else if used is :list(_, some(merger)) {
       given[slot] = "{merger}@{world.domain()}"
     } else if used is :list(_, none) {
       local = olds[slot].cut('@').0
       wishes.push((4, 0, slot, [local]))
-      wishes.push((5, 0, slot, List.filled_by(20, i => "{local}{i + 2}")))
+      wishes.push((5, 0, slot, List.filled_by(50, i => "{local}{i + 2}")))
     } else if used is :person(person, started) {
       name = person.spelled
       year = started.map(known => Int(known)) else 9999
@@ -44,7 +122,7 @@ pub fn Model.new(world: World) -> Model {
       wishes.push(
         (2, year, slot, ["{name}.{if olds[slot].ends_with("a") { "ash" } else { "birch" }}"])
       )
-      wishes.push((3, year, slot, List.filled_by(20, i => "{name}{i + 2}")))
+      wishes.push((3, year, slot, List.filled_by(50, i => "{name}{i + 2}")))
     }
   }
 
@@ -55,14 +133,14 @@ pub fn Model.new(world: World) -> Model {
     for local in locals {
       if given.has(slot) { break }
       address = "{local}@{world.domain()}"
-      match obstacle(world, given, slot, address) {
+      match obstacle(world, previous, given, slot, address) {
         some(reason) => _ = collisions.get_or_insert(slot, reason)
         none => given[slot] = address
       }
     }
   }
 
-  Model { world, given, collisions }
+  Model { world, previous, given, collisions }
 }
 
 // Follows a message as the old servers did, and notes each slot that it passes through.
@@ -111,4 +189,33 @@ pub fn Model.name(self, slot: Int) -> Text {
 pub fn Model.company(self, slot: Int) -> Text {
   if @world.owner(slot) is none { return "(outside)" }
   if olds[slot].ends_with("@a") { "Ash" } else { "Birch" }
+}
+
+// An entry's old addresses, and the new ones in its rows of the last sheet.
+pub fn Model.known_addresses(self, main: Int) -> List<Text> {
+  announced = @previous.filter(row => row_owner(@world, row) == main).map(row => row.address)
+  Set.of(@world.old_addresses(main) + announced).keys().sorted()
+}
+
+// The rows that come after today's in the new sheet.
+pub fn Model.carried(self) -> List<SheetRow> {
+  pairs = Set.of(@previous.map(row => (row.slot, row.address))).keys().sorted()
+  pairs.filter(((slot, address)) => @given.get(slot) != address).map(((slot, address)) => {
+    is_retired = @previous.any(row => {
+      row.slot == slot
+        and row.address == address
+        and row.kind != "earlier"
+        and row_owner(@world, row) is none
+    })
+
+    SheetRow { slot, address, kind: if is_retired { "retired" } else { "earlier" } }
+  })
+}
+
+pub fn Model.changes(self) -> List<Text> {
+  every_slot().filter_map(slot => {
+    row = @previous.first_where(row => row.slot == slot and row.kind is "person" | "list")
+    (before, after) = (row?.address else "none", @given.get(slot) else "none")
+    if before == after { none } else { some("{olds[slot]}: {before} -> {after}") }
+  })
 }

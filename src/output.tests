@@ -2,11 +2,12 @@
 // that with the model.
 import csv
 import json
+import ./changes
 import ./directory_files { parse }
-import ./model { Model }
+import ./model { Model, SheetRow }
 import ./policy { Policy }
 import ./problems { Problems }
-import ./worlds { World, every_slot, olds }
+import ./worlds { Slot, Use, World, every_slot, olds, sheet_header }
 
 fn file_text(plan: Plan, name: Str) -> Text {
   [(_, text)] = documents(plan).filter(file => file.0 == name) else panic("one file has each name")
@@ -29,7 +30,7 @@ fn expected_aliases(expected: Model) -> List<Text> {
     boxes = expected.new_readers(main).map(reader => expected.mailbox(reader))
     if boxes.is_empty() { continue }
     route = boxes.sorted().join(", ")
-    lines.add("{olds[slot]}\t{route}")
+    for address in expected.known_addresses(main) { lines.add("{address}\t{route}") }
     if expected.given.get(main) is some(address) { lines.add("{address}\t{route}") }
   }
 
@@ -44,7 +45,7 @@ fn expected_mailboxes(expected: Model) -> List<Text> {
 fn expected_senders(expected: Model) -> List<Text> {
   var lines = List<Text>()
   for person in expected.people() {
-    for address in expected.world.old_addresses(person) {
+    for address in expected.known_addresses(person) {
       if address != expected.given[person] { lines.push("{address}\t{expected.given[person]}") }
     }
   }
@@ -58,11 +59,13 @@ fn expected_domains(world: World) -> List<Text> {
 }
 
 fn expected_addresses(expected: Model) -> List<Text> {
-  (expected.people() + expected.lists()).map(slot => {
+  today = (expected.people() + expected.lists()).map(slot => {
     kind = if expected.people().has(slot) { "person" } else { "list" }
     "{olds[slot]}|{expected.given[slot]}|{kind}|{expected.name(slot)}|{expected.company(slot)}|"
       + (expected.collisions.get(slot) else "")
   })
+
+  today + expected.carried().map(row => "{olds[row.slot]}|{row.address}|{row.kind}|||")
 }
 
 fn expected_reach(expected: Model) -> List<Text> {
@@ -96,7 +99,7 @@ fn expected_notice(expected: Model, person: Int) -> List<Text> {
   if mailbox == olds[person] { lines[1] = "Your mail address stays the same:" }
   if expected.collisions.get(person) is some(reason) { lines.push("Please note that {reason}.") }
 
-  former = expected.world.old_addresses(person).filter(address => address != mailbox)
+  former = expected.known_addresses(person).filter(address => address != mailbox)
   if not former.is_empty() { lines.push("You will still get mail that is sent to:") }
   lines.append(former)
 
@@ -170,14 +173,93 @@ test "both sheets match the model" (world: World, seed: Int) {
   expect sheet_rows(plan, "list_reach.csv") == expected_reach(expected)
 }
 
-test "each employee has one notice, which matches the model" (world: World, seed: Int) {
-  if model.is_refused(world) { return }
-  (plan, expected) = (world.plan(seed), Model(world))
+fn expect_notices(plan: Plan, expected: Model) {
   expect documents(plan).count(file => file.0.starts_with("notices/")) == expected.people().size
   for person in expected.people() {
     text = file_text(plan, "notices/{expected.given[person].cut('@').0}.txt")
     lines = text.lines().filter(line => line != "").map(line => copy line.trim())
     expect lines == expected_notice(expected, person)
+  }
+}
+
+test "each employee has one notice, which matches the model" (world: World, seed: Int) {
+  if model.is_refused(world) { return }
+  expect_notices(world.plan(seed), Model(world))
+}
+
+// Compares a run that's given `sheet` with the model, and then reruns it on its own sheet. Returns
+// none if it's refused.
+fn checked_run(world: World, seed: Int, sheet: Str) -> Plan? {
+  previous = csv.rows(sheet, ',')[1..].map(cells => SheetRow {
+    slot: olds.find(cells[0]) else panic("every old address has a slot"),
+    address: cells[1],
+    kind: cells[2],
+  })
+
+  if model.is_refused(world, previous) {
+    expect world.plan(seed, sheet) fails Problems { .. }
+    return none
+  }
+
+  (plan, expected) = (world.plan(seed, sheet), Model(world, previous))
+  expect table_lines(plan, "virtual") == expected_aliases(expected)
+  expect table_lines(plan, "mailboxes") == expected_mailboxes(expected)
+  expect table_lines(plan, "sender_canonical") == expected_senders(expected)
+  expect sheet_rows(plan, "addresses.csv") == expected_addresses(expected)
+  expect sheet_rows(plan, "list_reach.csv") == expected_reach(expected)
+  expect changes.since_last_run(plan) == expected.changes()
+  expect_notices(plan, expected)
+
+  rerun = world.plan(seed +% 1, file_text(plan, "addresses.csv"))
+  expect changes.since_last_run(rerun).is_empty()
+  for name in ["virtual", "mailboxes", "sender_canonical", "domains"] {
+    expect table_lines(rerun, name) == table_lines(plan, name)
+  }
+
+  plan
+}
+
+type Word = ann | ann2 | ann3 | bo | x | sales
+type Kind = person | list | retired | earlier
+type EditedRows = List<(Slot, Word, Kind)> where it.size <= 5
+
+test "a run that's given any sheet matches the model" (world: World, rows: EditedRows, seed: Int) {
+  // Every shorter sheet is tried too, since a long one is often refused.
+  var sheet: Text = sheet_header
+  for (slot, word, kind) in rows {
+    sheet.add("\n{olds[slot]},{word}@{world.domain()},{kind}")
+    _ = checked_run(world, seed, sheet)
+  }
+}
+
+// What changes between two runs: the uses of two old addresses, and two of the policy's settings.
+data Turnover { uses: [(Slot, Use); 2], reserves_bo: Bool, numbers_everyone: Bool }
+
+// Fails if an address that was ever given out reaches any but its owner or a forward's targets.
+fn expect_no_stray_mail(world: World, plan: Plan, ever_given: Set<(Text, Text)>) {
+  lines = table_lines(plan, "virtual")
+  routes = Map.of(lines, line => (copy line.cut('\t').0, copy line))
+  for (_, address) in ever_given {
+    (_, some(route)) = (routes.get(address) else continue).cut('\t') else panic("it has a tab")
+    if olds.find(address) is some(slot) and world.use_of(slot) is :forward(_) { continue }
+    expect ever_given.any(((first, given)) => given == address and lines.has("{first}\t{route}"))
+  }
+}
+
+test "through a series of runs, no address strays and each run matches the model" (
+  first: World,
+  series: [Turnover; 5],
+  seed: Int,
+) {
+  var world = first, sheet: Text = sheet_header, ever_given = Set<(Text, Text)>()
+  for turnover in series {
+    for (slot, used) in turnover.uses { world.slots[slot] = used }
+    world.reserves_bo = turnover.reserves_bo
+    world.numbers_everyone = turnover.numbers_everyone
+    plan = checked_run(world, seed, sheet) else continue
+    sheet = file_text(plan, "addresses.csv")
+    for cells in csv.rows(sheet, ',')[1..] { ever_given.add((cells[0], cells[1])) }
+    expect_no_stray_mail(world, plan, ever_given)
   }
 }
 

@@ -1,6 +1,7 @@
 // Two small generated companies, and the files that describe them to the program.
 import json
 import random { Rng }
+import ./address_rows
 import ./directory_files { parse }
 import ./plan { Plan }
 import ./policy { Policy }
@@ -12,6 +13,8 @@ pub const olds: List<Text> = [
 ]
 
 const slot_count = 13
+
+pub const sheet_header = "old address,new address,kind"
 
 pub type Slot = Int where 0 <= it < slot_count
 pub type Year = Int where 2001 <= it <= 2003
@@ -129,8 +132,8 @@ fn World.policy_text(self, edit rng: Rng) -> Text {
 }
 
 // Has the program read the world from CSV and JSON. The seed decides every order in those files
-// that mustn't matter.
-pub fn World.plan(self, seed: Int) -> Plan {
+// that mustn't matter. `sheet` is the text of an earlier run's addresses.csv.
+pub fn World.plan(self, seed: Int, sheet: Str = sheet_header) -> Plan {
   var rng = random.new(seed), staff = List<Text>(), lists = List<Text>(), forwards = List<Text>()
   for slot in every_slot() {
     aliases = @old_addresses(slot).filter(address => address != olds[slot])
@@ -157,5 +160,8 @@ pub fn World.plan(self, seed: Int) -> Plan {
   entries = parse(:staff, csv_text("address,given,middle,family,started,aliases", staff, edit rng))
     + parse(:lists, csv_text("address,aliases,members", lists, edit rng))
     + parse(:forwards, csv_text("address,targets", forwards, edit rng))
-  Plan(entries, Policy.read(@policy_text(edit rng)))
+  policy = Policy.read(@policy_text(edit rng))
+  lines = sheet.lines().map(line => copy line)
+  previous = address_rows.parse(csv_text(lines[0], lines[1..], edit rng), policy.domain)
+  Plan(entries, policy, previous)
 }
