@@ -29,3 +29,16 @@ everyone=$((2 * each_company))
 [ "$(ls maps/notices | wc -l)" -eq $everyone ]
 [ "$(awk '$1 == "all@new" { print NF - 1 }' maps/postfix/virtual)" -eq $everyone ]
 grep -q "virtual_alias_expansion_limit of at least $everyone" warnings
+
+# A tenth of the first company leaves, and as many namesakes join. Nobody else's address changes.
+sed -i.bak 's/p\([0-9]*7\)@a/q\1@a/' a/staff.csv a/lists.csv
+"$PROGRAM" a b --policy policy.json --out second --previous maps/addresses.csv > changes 2> warnings
+turnover=$((each_company / 10))
+[ "$(grep -c '^p.* -> none$' changes)" -eq $turnover ]
+[ "$(grep -c '^q.*: none -> ' changes)" -eq $turnover ]
+[ "$(wc -l < changes)" -eq $((2 * turnover)) ]
+[ "$(sort -u maps/postfix/mailboxes second/postfix/mailboxes | grep -c '^wei')" -eq $((everyone + turnover)) ]
+
+"$PROGRAM" a b --policy policy.json --out third --previous second/addresses.csv > changes 2> warnings
+[ ! -s changes ]
+diff -r second/postfix third/postfix
