@@ -42,6 +42,22 @@ pub type AddressBook {
     if @directory.owners.get(address) is some(main) { holder_of(@mergers, main) == holder }
   }
 
+  // An announced address is in the new domain, and is nobody else's, old or new.
+  claim every address, holder in @announced {
+    address.domain() == @policy.domain
+      and (not @new_holders.has(address) or @new_holders.get(address) == holder)
+      and if @directory.owners.get(address) is some(main) { holder_of(@mergers, main) == holder }
+  }
+
+  // Only a forward may have a retired address.
+  claim every address in @retired {
+    not @new_holders.has(address)
+      and not @announced.has(address)
+      and if @directory.owners.get(address) is some(main) {
+        @directory.entries.get(main)?.role is some(:forward(_))
+      }
+  }
+
 pub spec fn may_hold(
   holder: Holder,
   address: Address,
@@ -64,6 +80,11 @@ pub proof fn new_addresses_are_unique(book: AddressBook, first: Holder, second: 
     != Text(book.new_addresses[second]).lower_ascii()
 }
 
+// Whether everyone who had a new address in `before` still has it.
+pub spec fn keeps_addresses(book: AddressBook, before: AddressBook) -> Bool {
+  every holder, address in before.new_addresses { book.new_addresses.get(holder) == address }
+}
+
 pub fn holder_of(merged: Mergers, main: Address) -> Holder {
   if merged.get(main) is some(merger) { :merger(merger) } else { :entry(main) }
 }
@@ -74,6 +95,7 @@ pub fn AddressBook.new(
   edit problems: Problems,
 ) -> AddressBook {
   claim identical(result.directory, old directory) and identical(result.policy, old policy)
+  claim result.announced.is_empty() and result.retired.is_empty()
   claim if problems.messages.is_empty() {
     mergers.are_carried_out(result.mergers, result.policy.mergers, result.directory)
   }
@@ -115,6 +137,7 @@ pub fn AddressBook.give(edit self, holder: Holder, address: Address) -> Obstacle
   proved require address.domain() == @policy.domain
   proved require may_hold(holder, address, @directory, @mergers)
   claim if result is none { @new_addresses.get(holder) == address }
+  claim keeps_addresses(self, old self)
 
   if @obstacle(holder, address) is some(obstacle) { return obstacle }
   @new_addresses[holder] = address
@@ -125,6 +148,7 @@ pub fn AddressBook.give(edit self, holder: Holder, address: Address) -> Obstacle
 // Has an address go on reaching the person or list `main`, or else returns who else has it.
 pub fn AddressBook.set_aside(edit self, main: Address, address: Address) -> Holder? {
   require address.domain() == @policy.domain
+  proved require not @retired.has(address)
 
   holder = holder_of(@mergers, main)
   if @holder(address) is some(other) and other != holder { return other }
@@ -134,6 +158,8 @@ pub fn AddressBook.set_aside(edit self, main: Address, address: Address) -> Hold
 
 // Keeps an address from ever being given out, or else returns who has it. A forward may have it.
 pub fn AddressBook.retire(edit self, address: Address) -> Holder? {
+  proved require not @announced.has(address)
+
   if @holder(address) is some(other) and not @is_forward(other) { return other }
   @retired.add(address)
   none

@@ -14,6 +14,11 @@ pub fn in_order(rows: [Row]) -> List<Row> {
   rows.sorted_by(row => (row.old_address, row.new_address, Int(row.kind)))
 }
 
+pub proof fn order_is_forgotten(first: [Row], second: [Row]) {
+  require is_permutation(first, second)
+  claim in_order(first) == in_order(second)
+}
+
 data Cells { old_address: Text, new_address: Text, kind: Text }
 
 Cells is csv.Csv { old_address as "old address", new_address as "new address" }

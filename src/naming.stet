@@ -1,6 +1,6 @@
 // Chooses the new addresses, and settles collisions.
 import ./address { Address }
-import ./address_book { AddressBook, Holder, Obstacle, needs_own_address }
+import ./address_book { AddressBook, Holder, Obstacle, keeps_addresses, needs_own_address }
 import ./address_rows { Row }
 import ./directory { Entry }
 import ./history
@@ -62,6 +62,9 @@ fn Applicant.new(
   policy: Policy,
   edit problems: Problems,
 ) -> Applicant {
+  claim result.holder == :entry(entry.address)
+  claim if problems.messages.is_empty() { (old problems).messages.is_empty() }
+
   var name = Map<NamePart, Text>()
   for wanted in NamePart.all {
     if not patterns.any(pattern => pattern.needs(wanted)) { continue }
@@ -78,6 +81,7 @@ fn Applicant.new(
 // Gives the holder the lowest number that it may have, unless the address would be too long.
 fn Series.give_lowest(edit self, edit book: AddressBook, holder: Holder, before: Str, after: Str) {
   proved require may_apply(holder, book)
+  claim keeps_addresses(book, old book)
 
   if @kept.get(holder) is some(number)
       and book.policy.domain.address("{before}{number}{after}") is some(own)
@@ -112,6 +116,7 @@ fn give_by_patterns(
   edit collisions: Map<Holder, Collision>,
 ) {
   proved require every applicant in applicants { may_apply(applicant.holder, book) }
+  claim keeps_addresses(book, old book)
 
   var series = Map<(Text, Text), Series>()
   for pattern in patterns {
@@ -146,6 +151,9 @@ pub fn give_out_addresses(
   edit problems: Problems,
   previous: [Row] = [],
 ) -> Map<Holder, Collision> {
+  proved require book.announced.is_empty() and book.retired.is_empty()
+  claim if problems.messages.is_empty() { history.are_carried_over(book, previous) }
+
   policy = book.policy
   for wanted, _ in policy.mergers {
     if book.give(:merger(wanted), wanted) is some(obstacle) {
@@ -160,6 +168,8 @@ pub fn give_out_addresses(
     (people_by_seniority(book), policy.person_patterns),
     (unmerged_lists(book), policy.list_patterns),
   ] {
+    invariant if problems.messages.is_empty() { history.are_carried_over(book, previous) }
+
     // The name of someone who keeps an address doesn't even have to be spelled.
     waiting = entries.filter(entry => not book.new_addresses.has(:entry(entry.address)))
     applicants = waiting.map(entry => Applicant(entry, patterns, policy, edit problems))

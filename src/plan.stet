@@ -3,6 +3,7 @@ import ./address { Address }
 import ./address_book { AddressBook, Holder, holder_of }
 import ./address_rows { Row }
 import ./directory { Directory, Entry, are_alike }
+import ./history
 import ./mergers
 import ./naming { Collision }
 import ./policy { Policy }
@@ -14,6 +15,7 @@ pub type Plan {
   pub readonly previous: List<Row>,  // The last run's sheet, sorted.
 }
   claim everyone_has_an_address(@book)
+  claim history.are_carried_over(@book, @previous)
   claim mergers.are_carried_out(@book.mergers, @book.policy.mergers, @book.directory)
   claim every _, entry in @book.directory.entries {
     are_known_or_outside(entry.targets(), @book.directory, @book.policy)
@@ -97,6 +99,8 @@ fn check_addresses(book: AddressBook, edit problems: Problems) {
 pub fn Plan.new(entries: [Entry], take policy: Policy, previous: [Row] = []) -> Plan {
   claim if succeeds { identical(result.book.policy, old policy) }
 
+  claim if succeeds { is_permutation(result.previous, previous) }
+
   // Nobody is left out.
   claim if succeeds {
     every entry in entries {
@@ -122,19 +126,26 @@ pub fn Plan.new(entries: [Entry], take policy: Policy, previous: [Row] = []) -> 
   Plan.for_directory(Directory(entries), policy, address_rows.in_order(previous))
 }
 
-fn plan_unless_refused(entries: [Entry], policy: Policy) -> Plan? {
-  some(Plan(entries, policy)) catch Problems(_) { none }
+fn plan_unless_refused(entries: [Entry], policy: Policy, previous: [Row]) -> Plan? {
+  some(Plan(entries, policy, previous)) catch Problems(_) { none }
 }
 
-// The same entries in another order are refused too, or give the very same plan.
-pub proof fn input_order_decides_nothing(first: [Entry], second: [Entry], policy: Policy) {
-  require directory.are_reordered(first, second)
-  claim if plan_unless_refused(first, policy) returns one
-      and plan_unless_refused(second, policy) returns other {
+// The same entries and rows in another order are refused too, or give the very same plan.
+pub proof fn input_order_decides_nothing(
+  first: [Entry],
+  second: [Entry],
+  policy: Policy,
+  first_rows: [Row],
+  second_rows: [Row],
+) {
+  require directory.are_reordered(first, second), is_permutation(first_rows, second_rows)
+  claim if plan_unless_refused(first, policy, first_rows) returns one
+      and plan_unless_refused(second, policy, second_rows) returns other {
     identical(one, other)
   }
 
   directory.order_is_forgotten(first, second)
+  address_rows.order_is_forgotten(first_rows, second_rows)
 }
 
 fn Plan.for_directory(
@@ -145,6 +156,8 @@ fn Plan.for_directory(
   claim if succeeds {
     identical(result.book.directory, old directory) and identical(result.book.policy, old policy)
   }
+
+  claim if succeeds { result.previous == old previous }
 
   var problems = Problems {}
   check_domains(directory, policy, edit problems)

@@ -1,7 +1,9 @@
 // Where mail to each old and new address goes after the merger.
 import ./address { Address }
 import ./address_book { Holder, holder_of }
+import ./address_rows { Row }
 import ./directory { Entry }
+import ./history
 import ./plan { Plan, is_outside }
 import ./reach
 
@@ -89,18 +91,24 @@ fn sorted_without_repeats(addresses: [Address]) -> List<Address> {
   Set.of(addresses).keys().sorted()
 }
 
-// Whether this is one of the entry's old addresses, or its new one.
+// Whether this is one of the entry's old addresses, its new one, or one from an earlier run.
 spec fn answers_to(plan: Plan, entry: Entry, address: Address) -> Bool {
   plan.book.directory.entries.get(entry.address) == entry
     and (address == entry.address
       or entry.aliases.has(address)
-      or plan.new_address(entry.address) == address)
+      or plan.new_address(entry.address) == address
+      or plan.book.announced.get(address) == holder_of(plan.book.mergers, entry.address))
 }
 
 // Whether two entries are the same one, or are lists in the same merger.
 spec fn are_combined(plan: Plan, first: Address, second: Address) -> Bool {
   first == second
     or (plan.book.mergers.get(first) is some(name) and plan.book.mergers.get(second) == name)
+}
+
+// Whether the row has this as its new address, and has an owner.
+spec fn is_owned(plan: Plan, row: Row, address: Address) -> Bool {
+  row.new_address == address and history.owner(plan.book.directory, row) is not none
 }
 
 // No stray address is routed, so the rules below cover all mail.
@@ -115,6 +123,9 @@ pub proof fn only_entries_are_routed(plan: Plan, address: Address) {
     prove not sources(plan, holder).is_empty()
     spec main = sources(plan, holder)[0]
     prove sources(plan, holder).has(main)
+    prove answers_to(plan, plan.book.directory.entries[main], address)
+  } else if plan.previous.first_where(row => is_owned(plan, row, address)) is some(row)
+      and history.owner(plan.book.directory, row) is some(main) {
     prove answers_to(plan, plan.book.directory.entries[main], address)
   }
 }
@@ -230,4 +241,27 @@ pub proof fn unmerged_list_keeps_its_staff(
   staff_get_mail_only_as_members(plan, list, address, person)
   prove holder_of(plan.book.mergers, list.address) == :entry(list.address)
   prove sources(plan, :entry(list.address)).has(list.address)
+}
+
+// What an earlier run gave out goes just where the row's old address goes.
+pub proof fn announced_address_follows_its_owner(plan: Plan, row: Row, owner: Entry) {
+  require plan.previous.has(row), plan.book.directory.entries.get(owner.address) == owner
+  require owner.role is not :forward(_), owner.addresses().has(row.old_address)
+  claim answers_to(plan, owner, row.new_address)
+  claim route(plan, row.new_address) == route(plan, row.old_address)
+
+  prove history.owner(plan.book.directory, row) == owner.address
+
+  entry_holds_its_addresses(plan, owner, row.new_address)
+  entry_holds_its_addresses(plan, owner, row.old_address)
+}
+
+// A leaver's mail never goes to a newcomer. Only a declared forward can pass it on.
+pub proof fn address_with_no_owner_is_retired(plan: Plan, row: Row, address: Address) {
+  require plan.previous.has(row), history.owner(plan.book.directory, row) is none
+  require address == row.old_address or address == row.new_address
+  require every other in plan.previous { not is_owned(plan, other, address) }
+  claim not plan.book.new_holders.has(address)
+  claim route(plan, address).is_empty()
+    or plan.book.directory.find(address)?.role is some(:forward(_))
 }

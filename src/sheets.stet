@@ -30,8 +30,24 @@ fn safe_to_read_back(cell: Text) -> Text {
   if directory_files.may_hide_rows([cell], ',') { unicode.words(cell).join(" ") } else { cell }
 }
 
+spec fn has_pair(rows: [Row], old_address: Address, new_address: Address) -> Bool {
+  any row in rows {
+    row.old_address == old_address and row.new_address == new_address
+  }
+}
+
 pub fn todays_rows(plan: Plan) -> List<Row> {
-  (plan.book.directory.staff() + plan.book.directory.lists()).map(entry => Row {
+  claim every row in result { plan.new_address(row.old_address) == row.new_address }
+  claim every main: Address {
+    if plan.new_address(main) is some(address) { has_pair(result, main, address) }
+  }
+
+  entries = plan.book.directory.staff() + plan.book.directory.lists()
+  prove every main, entry in plan.book.directory.entries {
+    plan.new_address(main) is none or entries.has(entry)
+  }
+
+  entries.map(entry => Row {
     old_address: entry.address,
     new_address: plan.new_address(entry.address)
       else panic("every person and list has a new address"),
@@ -41,6 +57,14 @@ pub fn todays_rows(plan: Plan) -> List<Row> {
 
 // Each pair of addresses from the last sheet that isn't in today's rows, once.
 fn carried_rows(plan: Plan) -> List<Row> {
+  // No address that was ever given out is forgotten, and none is made up.
+  claim every row in plan.previous {
+    plan.new_address(row.old_address) == row.new_address
+      or has_pair(result, row.old_address, row.new_address)
+  }
+
+  claim every row in result { has_pair(plan.previous, row.old_address, row.new_address) }
+
   var rows = plan.previous.filter(row => plan.new_address(row.old_address) != row.new_address)
 
   // A pair's first row is only `earlier` if all its rows are.
