@@ -250,8 +250,6 @@ pub proof fn announced_address_follows_its_owner(plan: Plan, row: Row, owner: En
   claim answers_to(plan, owner, row.new_address)
   claim route(plan, row.new_address) == route(plan, row.old_address)
 
-  prove history.owner(plan.book.directory, row) == owner.address
-
   entry_holds_its_addresses(plan, owner, row.new_address)
   entry_holds_its_addresses(plan, owner, row.old_address)
 }
