@@ -38,6 +38,9 @@
 - An address that only goes on reaching its owner may be a reserved word, as an alias may.
 - A collision over an address from the sheet says that it's retired, or that it went to another
   person or list in an earlier run. One over a kept address is worded as any other that's taken.
+- A person's kept address may have a slash, which is written %2F in their notice's name and their
+  mailbox's folder.
+- A retired address in a domain that the policy no longer has may be a member, as any outside one may.
 - If a company's name has a line break, an @ and a comma, addresses.csv shows it on one line, since
   rule 10 would refuse the sheet otherwise.
 - Every address is written in lower case, even an outside one. Addresses are ASCII and unquoted, keep

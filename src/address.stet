@@ -87,6 +87,10 @@ pub fn Domain.address(self, local: Str) -> Address? {
 
 pub fn Address.local(self) -> Text { Text(self).cut('@').0 }
 
+// No pattern makes a slash, but an edited sheet can give one to a person. The capital F keeps this
+// apart from any other address's name.
+pub fn Address.file_name(self) -> Text { @local().replace("/", "%2F") }
+
 pub fn Address.domain(self) -> Domain {
   Domain(Text(self).cut('@').1 else panic("an address has an @"))
 }

@@ -354,3 +354,14 @@ test "no change is printed unless the results were saved" with scenarios {
     expect changes_printed("{usual} --previous last.csv").size == 12
   })
 }
+
+test "a slash in a kept address doesn't name another folder" with scenarios {
+  (local, name) = each(("john.smith/", "john.smith%2F"), ("/./x", "%2F.%2Fx"))
+  with_example(() => {
+    address = "{local}@harborpine.example"
+    write_last_sheet(["dewi@pine.example,{address},person"])
+    expect run_command("{usual} --previous last.csv").exit_code == 0
+    expect lines_of("maps/postfix/mailboxes").has("{address}\tharborpine.example/{name}/")
+    expect lines_of("maps/notices/{name}.txt").has("    {address}")
+  })
+}

@@ -17,7 +17,7 @@ fn documents(plan: Plan) -> List<(Text, Text)> {
     ("list_reach.csv", sheets.list_reach(plan)),
   ]
   tables + notices.for_everyone(plan)
-    .map(notice => ("notices/{notice.mailbox.local()}.txt", notice.text))
+    .map(notice => ("notices/{notice.mailbox.file_name()}.txt", notice.text))
 }
 
 // The folder appears whole or not at all, and never replaces one that has anything in it.

@@ -53,7 +53,7 @@ pub fn domains(plan: Plan) -> Text {
 pub fn mailboxes(plan: Plan) -> Text {
   format_table("virtual_mailbox_maps", plan.book.directory.staff().map(entry => {
     mailbox = routing.mailbox(plan, entry.address)
-    (Text(mailbox), "{mailbox.domain()}/{mailbox.local()}/")
+    (Text(mailbox), "{mailbox.domain()}/{mailbox.file_name()}/")
   }))
 }
 
