@@ -10,9 +10,43 @@ server's tables, a notice for each employee and sheets to review.
 The output folder has to be new or empty, and appears whole or not at all. The exit code is 1 for
 mistakes in the input, 2 for a wrong option or an unreadable file, and 3 if the output can't be written.
 
-**A second run with other staff may change addresses that were already announced.** A run goes only by
-what it's given, so someone who is added may get the address that a namesake was told of. Settle the
-directories before you send the notices, and compare addresses.csv after any later run.
+## A second run
+Once the notices have gone out, give each run the last one's addresses.csv, so that the announced
+addresses stay as they are. A run without it starts afresh.
+
+    tmp/main example/harbor example/pine --policy example/policy.json --out tmp/maps2 \
+      --previous tmp/maps/addresses.csv
+
+When the results are saved, it prints each person or list that has come, gone or changed its new
+address. If Pine's John Smith has left, and a namesake has joined Harbor, that's:
+
+    john.smith@pine.example: john.smith@harborpine.example -> none
+    js@harbor.example: none -> john.smith2@harborpine.example
+
+A row's *owner* is the person or list, never a forward, that now has its old address as an address
+or an alias.
+- A person or an unmerged list keeps the new address in the row for its `address`, unless that row's
+  kind is `earlier`. Mergers still get their declared names, and everyone else gets a free address.
+- Any other new address in an owner's rows goes on reaching that owner, as an alias would.
+- Both addresses of a row with no owner are retired, except one that's the new address of a row with
+  an owner. A retired address is given to nobody, and is left out of the tables unless a forward has it.
+- Members, targets and mergers still go by the directories' addresses.
+
+The new sheet carries the old one's other rows over, as `retired` or `earlier`, so only the latest
+is needed. It's read as a directory's files are, and you may edit it. Only the columns `old address`,
+`new address` and `kind` matter. **To free an address, delete its rows.**
+
+**People are known only by their old addresses, so whoever gets a leaver's old address gets their new
+one's mail too.** The sheet has no aliases, so a leaver's aren't retired.
+
+These are refused:
+- A missing column, a bad address, a new address outside the policy's domain, or a kind other than
+  `person`, `list`, `retired` and `earlier`.
+- Two rows for one old address, neither of them `earlier`.
+- A new address whose rows have different owners, unless they're in one merger now.
+- An owned row's new address that's now a forward's, or someone else's address, alias or merger name.
+- A retired address that's now a person's or a list's address or alias, or a merger's name.
+- A kept address that's now reserved.
 
 ## The directories
 Each company has a folder with three UTF-8 CSV files, as in [example/](example). Every file and
@@ -54,9 +88,9 @@ See [example/policy.json](example/policy.json). The first three settings are req
 | `reserved` | Words that no person, list or merger gets as an address. A forward may have one. |
 | `mergers` | Each combined list's new name, and its old lists. A merger of one list renames it. |
 
-Mergers get their names first, then people, then the other lists. Everyone tries a pattern before
-anyone tries the next. In a collision the earlier start date wins, with unknown dates last, and then
-the old address that sorts first.
+Mergers get their names first, then those who keep an address, then people, then the other lists.
+Everyone tries a pattern before anyone tries the next. In a collision the earlier start date wins,
+with unknown dates last, and then the old address that sorts first.
 
 A merger widens only the lists that it names. In the example, all@harbor.example includes Harbor's
 sales list, but doesn't gain Pine's salespeople.
@@ -66,10 +100,10 @@ sales list, but doesn't gain Pine's salespeople.
 |-|-|
 | postfix/virtual | `virtual_alias_maps`: every old and new address, and its final mailboxes |
 | postfix/mailboxes, postfix/domains | `virtual_mailbox_maps` and `virtual_mailbox_domains` |
-| postfix/sender_canonical | `sender_canonical_maps`: each old personal address, and its new one |
+| postfix/sender_canonical | `sender_canonical_maps`: each old or earlier personal address, and its new one |
 | notices/NAME.txt | An employee's new address, old addresses and lists |
 | list_reach.csv | Whom each list will reach, and who was added by a merger |
-| addresses.csv | Every new address, and any collision that decided it |
+| addresses.csv | Every new address, any collision that decided it, and what earlier runs gave out |
 
 If postmaster@ or abuse@ in the new domain would reach nobody, each gets a warning. The results are
 still written, with exit code 0. To mend that, add a forward, as
@@ -93,6 +127,17 @@ For every plan that the program makes:
 - After its heading, the alias table has one line for each old or new address that reaches anyone,
   with that route, and no other line. No address has a space, a comma or a line break, or starts with #.
 
+For every plan that's given an earlier sheet:
+- A person or an unmerged list has the new address of the row for its `address`, unless that row is
+  `earlier`.
+- The new address of a row with an owner is routed just as its old address is, and is given to nobody
+  else. The rules above about routes and the alias table cover it too.
+- Each address of a row with no owner is given to nobody, and isn't routed unless it's a forward's.
+  That leaves out one that's the new address of a row with an owner.
+- The rows that are made for the new sheet have every pair of old and new address from the earlier
+  one, every person's and list's pair, and no others. Their kinds, their order, and writing them and
+  reading them back are only tested, so the rule about a whole series of runs rests on tests too.
+
 A policy has every reserved word that was read from its file, and just the mergers that were read,
 each with just its lists.
 
@@ -102,7 +147,8 @@ which separator a file uses is only tested.
 Order decides neither the plan nor whether there is one. That's proved of each stage by itself:
 - Joining a list's or a forward's rows keeps just their members and aliases. Rows in another order
   give the same lists and forwards, but for their order.
-- The people, lists and forwards may come in any order, and so may their members and aliases.
+- The people, lists and forwards may come in any order, and so may their members and aliases, and
+  the earlier sheet's rows.
 - So may the policy's mergers and their lists, its companies and their domains, its substitutions and
   its reserved words.
 
@@ -114,6 +160,9 @@ table's text. They cover the runs that finish, and don't show that good input is
   model (src/model.tests and src/output.tests). That covers which input is accepted, which pattern
   and which person wins, the mailbox, domain and sender tables, both sheets, every notice and just
   which addresses get a warning that they reach nobody.
+- So are runs that are given generated sheets, and series of five runs with turnover between them.
+  That covers which sheets are refused and the changes that are printed. Each is also run again on
+  its own sheet, and has to write the same tables and report no change.
 - Reading CSV and JSON, turning the other settings into a policy, and spelling are part of that
   comparison, and have tests of their own. One tries two stray quotes at every pair of places in a file.
 - Every control character is tried in each part of a person's name, and in a company's. A person's
