@@ -32,6 +32,7 @@ spec fn is_owned_or_retired(book: AddressBook, address: Address) -> Bool {
   book.announced.has(address) or book.retired.has(address)
 }
 
+// Whether each announced address is the new one of a row that has an owner.
 spec fn are_from(book: AddressBook, rows: [Row]) -> Bool {
   every address, _ in book.announced {
     any row in rows {
@@ -40,6 +41,7 @@ spec fn are_from(book: AddressBook, rows: [Row]) -> Bool {
   }
 }
 
+// Whether the row has an owner, or else neither of its addresses is free.
 spec fn is_accounted_for(book: AddressBook, row: Row) -> Bool {
   owner(book.directory, row) is not none
     or (is_owned_or_retired(book, row.old_address) and is_owned_or_retired(book, row.new_address))
