@@ -1,16 +1,16 @@
 # Notes
 
 ## Open questions
-- Should addresses.csv record aliases too? It has only each person's and list's `address`, so a
-  leaver's aliases aren't retired. If the new domain is an old one, a newcomer may be given one of
-  them. For now, a forward with that address prevents it.
+- Should a skipped address be kept from newcomers, if the new domain is an old one? For now it's as
+  free as if it had been deleted from the rows: only the sheet that `--previous` names retires it.
+  Whoever gets it doesn't join the lists that skipped it.
 
 ## Rules that must always hold
 1. Every old personal address still reaches the same person, and nobody else.
 2. No new address is anyone else's old one.
 3. No two people or lists share a new address, whatever its case, unless they are merged lists.
 4. The order of the input never decides who gets an address, or whether the input is accepted.
-5. A list reaches each of its members, and reaches them once.
+5. A list reaches each of its members that isn't skipped, and reaches them once.
 6. A list gains members only by a merger that names it, and every declared merger is carried out.
 7. No person, list or merger is given a reserved word, a forward's address or an outside member's.
 8. No mailbox is forwarded further.
@@ -24,6 +24,9 @@
     change.
 14. The order of that sheet's rows decides nothing.
 15. Every addresses.csv that a run writes reads back rightly.
+16. Nobody is skipped without a warning that names them.
+17. Only `--skip-unknown` skips anyone, and only a member or a target that's in a company's domain but
+    in neither directory. If there's none, the option changes nothing.
 
 ## Other rules
 - A merger widens only the lists that it names, and not a list or a forward that leads to one of them.
@@ -52,6 +55,12 @@
 - An old address belongs to one person, list or forward, so a forward can be in just one of the two
   directories. In a message about a collision, a forward's address in the new domain is called old too.
 - A member or a target that's in an old domain or the new one, but in neither directory, is refused.
+  With `--skip-unknown`, one in an old domain is skipped instead, even if that's the new domain too
+  and the address is someone's new one.
+- A warning about a skipped address names the list by its main old address, even if it's merged.
+  These warnings come before the others.
+- A leaver's aliases aren't retired, so if the new domain is an old one, a newcomer may be given one.
+  A forward with that address prevents it.
 - A forward keeps its old address, gets no new one, and can't be merged. It isn't its target's own
   address, so to let someone keep such an address as their new one, list it as their alias.
 - A list can be in one merger. A merger's name can't be reserved, or be anyone else's old address.
