@@ -34,6 +34,17 @@ pub fn Entry.targets(self) -> [Address] {
   }
 }
 
+// The entry with none of `dropped` among its members or targets.
+pub fn Entry.without(take self, dropped: Set<Address>) -> Entry {
+  role: Role = match @role {
+    :person(person) => :person(person)
+    :list(members) => :list(members.filter(member => not dropped.has(member)))
+    :forward(targets) => :forward(targets.filter(target => not dropped.has(target)))
+  }
+
+  Entry { ..self, role }
+}
+
 // Whether two entries differ only in the order of their aliases, members or targets.
 pub spec fn are_alike(first: Entry, second: Entry) -> Bool {
   first.address == second.address
@@ -172,6 +183,10 @@ fn Directory.add(edit self, entry: Entry) {
   }
 
   @entries[entry.address] = entry
+}
+
+pub fn Directory.drop_targets(edit self, dropped: Set<Address>) {
+  for _, edit entry in @entries { entry = entry.without(dropped) }
 }
 
 // The same entries in another order are refused too, or give the very same directory.

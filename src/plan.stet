@@ -8,11 +8,13 @@ import ./mergers
 import ./naming { Collision }
 import ./policy { Policy }
 import ./problems { Problems }
+import ./skipping { Skip }
 
 pub type Plan {
   pub readonly book: AddressBook,
   pub readonly collisions: Map<Holder, Collision>,
   pub readonly previous: List<Row>,  // The last run's sheet, sorted.
+  pub readonly skips: List<Skip>,
 }
   claim everyone_has_an_address(@book)
   claim history.are_carried_over(@book, @previous)
@@ -48,8 +50,8 @@ spec fn are_known_or_outside(targets: [Address], directory: Directory, policy: P
   every target in targets { directory.owners.has(target) or is_outside(policy, target) }
 }
 
-// An unknown target in one of the companies' domains is refused. Its address could be given out,
-// and whoever got it would join a list that nobody had put them on.
+// An unknown target in one of the companies' domains is refused, unless it's been skipped. Its
+// address could be given out, and whoever got it would join a list that nobody had put them on.
 fn check_domains(directory: Directory, policy: Policy, edit problems: Problems) {
   claim if problems.messages.is_empty() {
     every _, entry in directory.entries { are_known_or_outside(entry.targets(), directory, policy) }
@@ -96,7 +98,12 @@ fn check_addresses(book: AddressBook, edit problems: Problems) {
   }
 }
 
-pub fn Plan.new(entries: [Entry], take policy: Policy, previous: [Row] = []) -> Plan {
+pub fn Plan.new(
+  entries: [Entry],
+  take policy: Policy,
+  previous: [Row] = [],
+  skips_unknown: Bool = false,
+) -> Plan {
   claim if succeeds { identical(result.book.policy, old policy) }
 
   claim if succeeds { is_permutation(result.previous, previous) }
@@ -123,7 +130,9 @@ pub fn Plan.new(entries: [Entry], take policy: Policy, previous: [Row] = []) -> 
     }
   }
 
-  Plan.for_directory(Directory(entries), policy, address_rows.in_order(previous))
+  var directory = Directory(entries)
+  skips = if skips_unknown { skipping.skip_unknown(edit directory, policy) } else { [] }
+  Plan.for_directory(directory, policy, address_rows.in_order(previous), skips)
 }
 
 fn plan_unless_refused(entries: [Entry], policy: Policy, previous: [Row]) -> Plan? {
@@ -152,6 +161,7 @@ fn Plan.for_directory(
   take directory: Directory,
   take policy: Policy,
   take previous: List<Row>,
+  take skips: List<Skip>,
 ) -> Plan {
   claim if succeeds {
     identical(result.book.directory, old directory) and identical(result.book.policy, old policy)
@@ -167,7 +177,7 @@ fn Plan.for_directory(
 
   check_addresses(book, edit problems)
   problems.fail_if_any()
-  Plan { book, collisions, previous }
+  Plan { book, collisions, previous, skips }
 }
 
 // The new address of a person or a list, by its main old one. Forwards and outsiders have none.

@@ -2,6 +2,7 @@
 import ./address { Address }
 import ./plan { Plan }
 import ./routing
+import ./skipping { Skip }
 
 part proofs/postfix
 
@@ -160,12 +161,16 @@ fn forward_advice(plan: Plan, word: Str) -> Text {
     + "add a forward from it to someone"
 }
 
+fn skip_warning(plan: Plan, skip: Skip) -> Text {
+  "{plan.book.describe(:entry(skip.main))} skips {skip.target}, which is in neither directory"
+}
+
 // What an administrator should know before installing the tables.
 pub fn warnings(plan: Plan) -> List<Text> {
   claim is_answered(plan, "postmaster") or result.has(forward_advice(plan, "postmaster"))
   claim is_answered(plan, "abuse") or result.has(forward_advice(plan, "abuse"))
 
-  var found = List<Text>()
+  var found = plan.skips.map(skip => skip_warning(plan, skip))
   for main, entry in plan.book.directory.entries {
     size = routing.route(plan, main).size
     if size == 0 {
