@@ -15,7 +15,10 @@ Once the notices have gone out, give each run the last one's addresses.csv, so t
 addresses stay as they are. A run without it starts afresh.
 
     tmp/main example/harbor example/pine --policy example/policy.json --out tmp/maps2 \
-      --previous tmp/maps/addresses.csv
+      --previous tmp/maps/addresses.csv --skip-unknown
+
+`--skip-unknown` lets the run go on if a list or a forward still names
+[someone who has left](#members-who-have-left).
 
 When the results are saved, it prints each person or list that has come, gone or changed its new
 address. If Pine's John Smith has left, and a namesake has joined Harbor, that's:
@@ -47,6 +50,23 @@ These are refused:
 - An owned row's new address that's now a forward's, or someone else's address, alias or merger name.
 - A retired address that's now a person's or a list's address or alias, or a merger's name.
 - A kept address that's now reserved.
+
+## Members who have left
+A member or a target that's in a company's domain, but in neither directory, is refused, since it may
+be a typing mistake. With `--skip-unknown` it's skipped instead, with or without `--previous`. The list
+or forward reaches the rest of its members, and list_reach.csv has no row for the skipped one.
+
+Once the results are saved, each list or forward that itself names the address gets one warning about
+it on standard error. They're sorted by the list's or forward's address and then the skipped one, and
+the exit code is 0. In the second run above, that's:
+
+    mailmaps: warning: the list sales@pine.example skips john.smith@pine.example, which is in neither directory
+
+- A list or a forward that's left with nobody is treated as an empty one, and gets that warning too.
+- These are still refused: a malformed member, an unknown one in a new domain that no company has,
+  and a merger that names a list that isn't there.
+- Skipping an address doesn't retire it. If the new domain is an old one, a newcomer may be given it,
+  but doesn't join the lists that skipped it.
 
 ## The directories
 Each company has a folder with three UTF-8 CSV files, as in [example/](example). Every file and

@@ -1,4 +1,4 @@
-// mailmaps FIRST SECOND --policy FILE --out FOLDER [--previous FILE]
+// mailmaps FIRST SECOND --policy FILE --out FOLDER [--previous FILE] [--skip-unknown]
 import cli
 import io
 import system
@@ -24,6 +24,7 @@ data Options {
   policy: cli.File,     // the naming policy, in JSON
   out: cli.File,        // a new or empty folder for the results
   previous: cli.File?,  // the last run's addresses.csv, to keep the addresses that it gave out
+  skip_unknown: Bool,   // skip a member or a target that's in neither directory, with a warning
 }
 
 Options is cli.Cli { first as "FIRST", second as "SECOND", out as "--out FOLDER" }
@@ -64,7 +65,7 @@ fn read_plan(options: Options) -> Plan {
   }
 
   problems.fail_if_any()
-  Plan(entries, policy else fail problems, previous else fail problems)
+  Plan(entries, policy else fail problems, previous else fail problems, options.skip_unknown)
 }
 
 fn main() -> u8 {

@@ -175,7 +175,7 @@ test "whatever fails, the output is whole or absent" with scenarios {
   with_example(() => check_all_or_nothing(usual))
 }
 
-// The rest are about later runs, of the companies Ash and Birch.
+// The next tests are about later runs, of the companies Ash and Birch.
 const full_names = `"person_patterns": ["{given}.{family}", "{given}.{family}{n}"]`
 const later = "a b --policy policy.json --out maps --previous last.csv"
 
@@ -363,5 +363,122 @@ test "a slash in a kept address doesn't name another folder" with scenarios {
     expect run_command("{usual} --previous last.csv").exit_code == 0
     expect lines_of("maps/postfix/mailboxes").has("{address}\tharborpine.example/{name}/")
     expect lines_of("maps/notices/{name}.txt").has("    {address}")
+  })
+}
+
+// The rest are about members who have left.
+const skipping_run = "a b --policy policy.json --out maps --skip-unknown"
+
+const sales_skips_bo =
+  "mailmaps: warning: the list sales@a.example skips bo@a.example, which is in neither directory\n"
+
+// Ann is at Ash and Cy is at Birch. Ann answers for postmaster and abuse, so they get no warning.
+fn with_ann_and_cy(lists: Str = "", forwards: Str = "", scene: fn()) {
+  with_example(() => {
+    write_policy("n.example")
+    required = "postmaster@n.example,ann@a.example\nabuse@n.example,ann@a.example"
+    write_company("a", "ann@a.example,Ann,,Lee,2019-03-01,", lists, required)
+    write_company("b", "cy@b.example,Cy,,Fox,2020-05-04,", forwards: forwards)
+    scene()
+  })
+}
+
+test "a list skips a member who has left, but only with the option" with scenarios {
+  with_ann_and_cy("sales@a.example,,ann@a.example bo@a.example", scene: () => {
+    expect run_command("a b --policy policy.json --out maps") == CommandResult {
+      exit_code: 1,
+      stderr: "mailmaps: the list sales@a.example goes to bo@a.example, "
+        + "which is in neither directory\n",
+    }
+
+    expect run_command(skipping_run) == CommandResult { stderr: sales_skips_bo }
+    expect lines_of("maps/postfix/virtual").has("sales@n.example\tann.lee@n.example")
+    expect lines_of("maps/list_reach.csv")[1..]
+      == [`"sales@a.example","sales@n.example","ann.lee@n.example","Ann Lee","Ash","as before"`]
+  })
+}
+
+test "a forward skips a target in any case, and keeps an outside one" with scenarios {
+  forwards = "tips@b.example,cy@b.example BO@A.example pat@out.example"
+  with_ann_and_cy(forwards: forwards, scene: () => {
+    expect run_command(skipping_run) == CommandResult {
+      stderr: "mailmaps: warning: the forward tips@b.example skips bo@a.example, "
+        + "which is in neither directory\n",
+    }
+
+    expect lines_of("maps/postfix/virtual").has("tips@b.example\tcy.fox@n.example, pat@out.example")
+  })
+}
+
+test "a list that skips its only member is treated as an empty one" with scenarios {
+  with_ann_and_cy("sales@a.example,,bo@a.example", scene: () => {
+    expect run_command(skipping_run) == CommandResult {
+      stderr: sales_skips_bo
+        + "mailmaps: warning: the list sales@a.example reaches nobody, so its mail will be refused\n",
+    }
+
+    expect not lines_of("maps/postfix/virtual").any(line => line.contains("sales@"))
+  })
+}
+
+test "a later run skips a leaver, and prints that they've gone" with scenarios {
+  with_ann_and_cy("sales@a.example,,ann@a.example bo@a.example", scene: () => {
+    write_last_sheet([
+      "ann@a.example,ann.lee@n.example,person",
+      "bo@a.example,bo.ng@n.example,person",
+      "sales@a.example,sales@n.example,list",
+    ])
+    expect run_command("{later} --skip-unknown") == CommandResult {
+      stdout: "bo@a.example: bo.ng@n.example -> none\ncy@b.example: none -> cy.fox@n.example\n",
+      stderr: sales_skips_bo,
+    }
+  })
+}
+
+test "the option doesn't skip a malformed member, or one in just the new domain" with scenarios {
+  (member, message) = each(
+    ("bo.a.example", `a/lists.csv: line 2: "bo.a.example" isn't a mail address`),
+    (
+      "zed@n.example",
+      "the list sales@a.example goes to zed@n.example, which is in neither directory",
+    ),
+  )
+  with_ann_and_cy("sales@a.example,,ann@a.example {member}", scene: () => {
+    expect run_command(skipping_run)
+      == CommandResult { exit_code: 1, stderr: "mailmaps: {message}\n" }
+  })
+}
+
+test "the option doesn't skip a merger's missing list" with scenarios {
+  with_ann_and_cy("sales@a.example,,ann@a.example bo@a.example", scene: () => {
+    merger = `"mergers": {"sales": ["sales@a.example", "sales@b.example"]}`
+    write_policy("n.example", "{full_names}, {merger}")
+    expect run_command(skipping_run) == CommandResult {
+      exit_code: 1,
+      stderr: "mailmaps: the merger sales@n.example names sales@b.example, which isn't a list\n",
+    }
+  })
+}
+
+test "no skip is reported unless the results were saved" with scenarios {
+  with_ann_and_cy("sales@a.example,,ann@a.example bo@a.example", scene: () => {
+    outcome = run_command("a b --policy policy.json --out b --skip-unknown")
+    expect outcome.exit_code == 3 and not outcome.stderr.contains("skips")
+  })
+}
+
+test "the README's second run skips Pine's John Smith" with scenarios {
+  with_example(() => {
+    expect run_command(usual) == CommandResult {}
+    staff = lines_of("pine/staff.csv").filter(line => not line.starts_with("John.Smith@"))
+    write_file("pine/staff.csv", staff.join("\n"))
+    joined = lines_of("harbor/staff.csv") + ["js@harbor.example,John,,Smith,,"]
+    write_file("harbor/staff.csv", joined.join("\n"))
+    expect run_command("{usual}2 --previous maps/addresses.csv --skip-unknown") == CommandResult {
+      stdout: "john.smith@pine.example: john.smith@harborpine.example -> none\n"
+        + "js@harbor.example: none -> john.smith2@harborpine.example\n",
+      stderr: "mailmaps: warning: the list sales@pine.example skips john.smith@pine.example, "
+        + "which is in neither directory\n",
+    }
   })
 }
