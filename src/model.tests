@@ -145,6 +145,7 @@ pub fn Model.new(world: World, previous: [SheetRow] = []) -> Model {
 
 // Follows a message as the old servers did, and notes each slot that it passes through.
 fn Model.deliver(self, slot: Int, edit seen: Set<Int>) {
+  if @world.has_left(slot) { return }
   main = @world.owner(slot) else slot
   if seen.add(main) and @world.use_of(main) is :list(targets, _) | :forward(targets) {
     for target in targets { @deliver(target, edit seen) }
@@ -156,6 +157,16 @@ pub fn Model.old_readers(self, main: Int) -> List<Int> {
   var seen = Set<Int>()
   @deliver(main, edit seen)
   seen.keys().filter(slot => @world.use_of(slot) is not :list(_, _) | :forward(_))
+}
+
+// Each list or forward, with each leaver that it names itself.
+pub fn Model.skips(self) -> List<(Int, Int)> {
+  every_slot().flat_map(slot => {
+    :list(targets, _) | :forward(targets) = @world.use_of(slot) else return []
+    every_slot()
+      .filter(other => @world.has_left(other) and targets.any(target => target == other))
+      .map(leaver => (slot, leaver))
+  })
 }
 
 // The entry itself, and any lists that it's merged with.

@@ -143,19 +143,20 @@ test "no address has two lines, and no mailbox is forwarded further" (world: Wor
   }
 }
 
-test "a list, forward, postmaster or abuse has one warning just if it reaches nobody" (
-  world: World,
-  seed: Int,
-) {
-  if model.is_refused(world) { return }
-  expected = Model(world)
-  required = ["postmaster@{world.domain()}", "abuse@{world.domain()}"]
+fn expected_description(expected: Model, slot: Int) -> Text {
+  "the {if expected.lists().has(slot) { "list" } else { "forward" }} {olds[slot]}"
+}
+
+fn expected_warnings(expected: Model) -> List<Text> {
+  var warnings = expected.skips().map(((slot, leaver)) => {
+    "{expected_description(expected, slot)} skips {olds[leaver]}, which is in neither directory"
+  })
+
+  required = ["postmaster@{expected.world.domain()}", "abuse@{expected.world.domain()}"]
   harm = "reaches nobody, so its mail will be refused"
-  var warnings = List<Text>()
   for slot in (expected.lists() + expected.forwards()).sorted() {
     if not expected.new_readers(slot).is_empty() or required.has(olds[slot]) { continue }
-    kind = if expected.lists().has(slot) { "list" } else { "forward" }
-    warnings.push("the {kind} {olds[slot]} {harm}")
+    warnings.push("{expected_description(expected, slot)} {harm}")
   }
 
   for address in required {
@@ -163,7 +164,30 @@ test "a list, forward, postmaster or abuse has one warning just if it reaches no
     warnings.push("{address} {harm}: add a forward from it to someone")
   }
 
-  expect postfix.warnings(world.plan(seed)) == warnings
+  warnings
+}
+
+test "there's one warning for each skip, and each address that reaches nobody" (
+  world: World,
+  seed: Int,
+) {
+  if model.is_refused(world) { return }
+  expect postfix.warnings(world.plan(seed)) == expected_warnings(Model(world))
+}
+
+test "a leaver is refused without the option, and otherwise it changes nothing" (
+  world: World,
+  seed: Int,
+) {
+  if model.is_refused(world) or not Model(world).skips().is_empty() {
+    expect world.plan_with_option(seed, sheet_header, skips_unknown: false) fails Problems { .. }
+    return
+  }
+
+  plain = world.plan_with_option(seed, sheet_header, skips_unknown: false)
+  skipping = world.plan_with_option(seed, sheet_header, skips_unknown: true)
+  expect documents(skipping) == documents(plain)
+  expect postfix.warnings(skipping) == postfix.warnings(plain)
 }
 
 test "both sheets match the model" (world: World, seed: Int) {
@@ -208,6 +232,7 @@ fn checked_run(world: World, seed: Int, sheet: Str) -> Plan? {
   expect sheet_rows(plan, "addresses.csv") == expected_addresses(expected)
   expect sheet_rows(plan, "list_reach.csv") == expected_reach(expected)
   expect changes.since_last_run(plan) == expected.changes()
+  expect postfix.warnings(plan) == expected_warnings(expected)
   expect_notices(plan, expected)
 
   rerun = world.plan(seed +% 1, file_text(plan, "addresses.csv"))

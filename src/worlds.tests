@@ -29,7 +29,8 @@ pub table Name | written: Str | spelled: Str {
 // The last may be reserved, someone's old address, or a person's first choice.
 pub type MergerName = sales | help | bo
 
-// What an old address is used for. A target whose slot is unused stands for an outside address.
+// What an old address is used for. A target whose slot is unused stands for an outside address, or
+// for someone who has left.
 pub type Use =
   | unused
   | person(Name, Year?)
@@ -37,12 +38,14 @@ pub type Use =
   | list(List<Slot>, MergerName?)
   | forward(List<Slot>)
 
-// With `numbers_everyone`, the policy has only its numbered patterns.
+// With `numbers_everyone`, the policy has only its numbered patterns. With `leavers_linger`, a
+// target may have left, and the run is given --skip-unknown.
 pub data World {
   slots: [Use; slot_count],
   keeps_domain: Bool,
   reserves_bo: Bool,
   numbers_everyone: Bool,
+  leavers_linger: Bool,
 }
 
 pub fn World.domain(self) -> Text {
@@ -70,8 +73,13 @@ pub fn World.owner(self, slot: Int) -> Int? {
   }
 }
 
+// Whether a target with this slot is in a company's domain, but in neither directory.
+pub fn World.has_left(self, slot: Int) -> Bool {
+  @leavers_linger and @owner(slot) is none and not olds[slot].ends_with("@new")
+}
+
 pub fn World.target(self, slot: Int) -> Text {
-  if @owner(slot) is none { "{slot}@out" } else { olds[slot] }
+  if @owner(slot) is none and not @has_left(slot) { "{slot}@out" } else { olds[slot] }
 }
 
 pub fn World.merger(self, slot: Int) -> MergerName? {
@@ -134,6 +142,10 @@ fn World.policy_text(self, edit rng: Rng) -> Text {
 // Has the program read the world from CSV and JSON. The seed decides every order in those files
 // that mustn't matter. `sheet` is the text of an earlier run's addresses.csv.
 pub fn World.plan(self, seed: Int, sheet: Str = sheet_header) -> Plan {
+  @plan_with_option(seed, sheet, skips_unknown: @leavers_linger)
+}
+
+pub fn World.plan_with_option(self, seed: Int, sheet: Str, skips_unknown: Bool) -> Plan {
   var rng = random.new(seed), staff = List<Text>(), lists = List<Text>(), forwards = List<Text>()
   for slot in every_slot() {
     aliases = @old_addresses(slot).filter(address => address != olds[slot])
@@ -163,5 +175,5 @@ pub fn World.plan(self, seed: Int, sheet: Str = sheet_header) -> Plan {
   policy = Policy.read(@policy_text(edit rng))
   lines = sheet.lines().map(line => copy line)
   previous = address_rows.parse(csv_text(lines[0], lines[1..], edit rng), policy.domain)
-  Plan(entries, policy, previous)
+  Plan(entries, policy, previous, skips_unknown)
 }
