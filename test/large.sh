@@ -42,3 +42,12 @@ turnover=$((each_company / 10))
 "$PROGRAM" a b --policy policy.json --out third --previous second/addresses.csv > changes 2> warnings
 [ ! -s changes ]
 diff -r second/postfix third/postfix
+
+# Another tenth leaves, but stays in the teams. Skipping them is the same as deleting those rows.
+sed -i.bak '/^p[0-9]*3@a/d' a/staff.csv
+"$PROGRAM" a b --policy policy.json --out skipped --previous third/addresses.csv --skip-unknown \
+  > changes 2> warnings
+[ "$(grep -c ' skips p[0-9]*3@a, ' warnings)" -eq $turnover ]
+sed -i.bak '/,p[0-9]*3@a/d' a/lists.csv
+"$PROGRAM" a b --policy policy.json --out edited --previous third/addresses.csv > changes 2> warnings
+diff -r skipped edited
