@@ -132,6 +132,11 @@ still written, with exit code 0. To mend that, add a forward, as
 ## What's proved
 For every plan that the program makes:
 - It has all of the input's people, lists, forwards and old addresses, and no others.
+- Each list and forward has just its members or targets, but for those that it skips. The rules below
+  are about the ones that are left.
+- With `--skip-unknown`, it skips just the addresses that it names itself and that are in a company's
+  domain but in neither directory. The plan has a warning for each. Without the option nobody is
+  skipped, and with nobody to skip the option changes neither the plan nor whether there is one.
 - Every person and list has a new address, in the new domain. Only merged lists share one, whatever
   the case.
 - No new address is a reserved word, is anyone else's old one, or is that of a forward or an outside
@@ -178,8 +183,8 @@ table's text. They cover the runs that finish, and don't show that good input is
 ## What's only tested
 - On generated companies, with all those orders shuffled, the program is compared with an independent
   model (src/model.tests and src/output.tests). That covers which input is accepted, which pattern
-  and which person wins, the mailbox, domain and sender tables, both sheets, every notice and just
-  which addresses get a warning that they reach nobody.
+  and which person wins, the mailbox, domain and sender tables, both sheets, every notice, just
+  which addresses get a warning that they reach nobody, and the words and order of those about skips.
 - So are runs that are given generated sheets, and series of five runs with turnover between them.
   That covers which sheets are refused and the changes that are printed. Each is also run again on
   its own sheet, and has to write the same tables and report no change.
@@ -187,7 +192,7 @@ table's text. They cover the runs that finish, and don't show that good input is
   comparison, and have tests of their own. One tries two stray quotes at every pair of places in a file.
 - Every control character is tried in each part of a person's name, and in a company's. A person's
   name is also checked for them whenever one is made.
-- What the warnings say, and that they're printed, is tested on the example.
+- What the warnings say, and that they're printed once the results are saved, is tested on examples.
 - Saving the folder is tested with simulated crashes, disk failures and a second run.
 
 The tables haven't been loaded into a real Postfix.

@@ -34,15 +34,30 @@ pub fn Entry.targets(self) -> [Address] {
   }
 }
 
-// The entry with none of `dropped` among its members or targets.
-pub fn Entry.without(take self, dropped: Set<Address>) -> Entry {
-  role: Role = match @role {
-    :person(person) => :person(person)
-    :list(members) => :list(members.filter(member => not dropped.has(member)))
-    :forward(targets) => :forward(targets.filter(target => not dropped.has(target)))
-  }
+// A list or a forward, by its main address, and an address that it names but doesn't go to.
+pub data Skip { main: Address, target: Address }
 
-  Entry { ..self, role }
+// Whether `rest` differs from the entry only in order, and in lacking the targets that it skips.
+pub spec fn is_rest_of(entry: Entry, skips: [Skip], rest: Entry) -> Bool {
+  rest.address == entry.address
+    and is_permutation(rest.aliases, entry.aliases)
+    and match (entry.role, rest.role) {
+      (:list(named), :list(kept)) | (:forward(named), :forward(kept)) => is_permutation(
+        kept,
+        named.filter(target => not skips.has(Skip { main: entry.address, target })),
+      )
+      else => rest.role == entry.role
+    }
+}
+
+fn Entry.drop_targets(edit self, skips: Set<Skip>) {
+  claim @address == old @address and @aliases == old @aliases
+  claim is_rest_of(old self, skips.keys(), self)
+
+  main = @address
+  if edit @role is :list(targets) | :forward(targets) {
+    targets.retain(target => not skips.has(Skip { main, target }))
+  }
 }
 
 // Whether two entries differ only in the order of their aliases, members or targets.
@@ -185,8 +200,12 @@ fn Directory.add(edit self, entry: Entry) {
   @entries[entry.address] = entry
 }
 
-pub fn Directory.drop_targets(edit self, dropped: Set<Address>) {
-  for _, edit entry in @entries { entry = entry.without(dropped) }
+pub fn Directory.drop_targets(edit self, skips: [Skip]) {
+  claim every main: Address { @entries.has(main) == (old @entries).has(main) }
+  claim every main, entry in old @entries { is_rest_of(entry, skips, @entries[main]) }
+
+  dropped = Set.of(skips)
+  for _, edit entry in @entries { entry.drop_targets(dropped) }
 }
 
 // The same entries in another order are refused too, or give the very same directory.

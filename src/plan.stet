@@ -2,13 +2,15 @@
 import ./address { Address }
 import ./address_book { AddressBook, Holder, holder_of }
 import ./address_rows { Row }
-import ./directory { Directory, Entry, are_alike }
+import ./directory { Directory, Entry, Skip, are_alike, is_rest_of }
 import ./history
 import ./mergers
 import ./naming { Collision }
 import ./policy { Policy }
 import ./problems { Problems }
-import ./skipping { Skip }
+import ./skipping
+
+part proofs/plan
 
 pub type Plan {
   pub readonly book: AddressBook,
@@ -98,6 +100,18 @@ fn check_addresses(book: AddressBook, edit problems: Problems) {
   }
 }
 
+// Whether the skip's list or forward names its target, which is in a company's domain but is no
+// entry's address or alias.
+spec fn names_leaver(entries: [Entry], policy: Policy, skip: Skip) -> Bool {
+  policy.companies.has(skip.target.domain())
+    and (any entry in entries {
+      entry.address == skip.main and entry.targets().has(skip.target)
+    })
+    and every entry in entries {
+      entry.address != skip.target and not entry.aliases.has(skip.target)
+    }
+}
+
 pub fn Plan.new(
   entries: [Entry],
   take policy: Policy,
@@ -108,17 +122,26 @@ pub fn Plan.new(
 
   claim if succeeds { is_permutation(result.previous, previous) }
 
-  // Nobody is left out.
+  // Each list or forward has one skip for each leaver that it names, and only with the option.
+  claim if succeeds { result.skips.all_distinct(skip => skip) }
+  claim if succeeds {
+    every skip: Skip {
+      result.skips.has(skip) == (skips_unknown and names_leaver(entries, old policy, skip))
+    }
+  }
+
+  // Nobody is left out, and no list or forward loses anyone without a skip of its own.
   claim if succeeds {
     every entry in entries {
-      result.book.directory.entries.get(entry.address) is some(kept) and are_alike(kept, entry)
+      result.book.directory.entries.get(entry.address) is some(kept)
+        and is_rest_of(entry, result.skips, kept)
     }
   }
 
   // No entry or old address is made up.
   claim if succeeds {
     every _, kept in result.book.directory.entries {
-      any entry in entries { are_alike(kept, entry) }
+      any entry in entries { is_rest_of(entry, result.skips, kept) }
     }
   }
 
@@ -131,12 +154,23 @@ pub fn Plan.new(
   }
 
   var directory = Directory(entries)
-  skips = if skips_unknown { skipping.skip_unknown(edit directory, policy) } else { [] }
+  spec whole = directory
+  proof leavers_are_called_for(entries, whole, policy)
+  skips = if skips_unknown { skipping.find(directory, policy) } else { [] }
+
+  // A skipped address may be given to a newcomer, who would get the list's mail if it stayed there.
+  if not skips.is_empty() { directory.drop_targets(skips) }
+  proof only_skips_are_dropped(entries, whole, directory, skips)
   Plan.for_directory(directory, policy, address_rows.in_order(previous), skips)
 }
 
-fn plan_unless_refused(entries: [Entry], policy: Policy, previous: [Row]) -> Plan? {
-  some(Plan(entries, policy, previous)) catch Problems(_) { none }
+fn plan_unless_refused(
+  entries: [Entry],
+  policy: Policy,
+  previous: [Row],
+  skips_unknown: Bool,
+) -> Plan? {
+  some(Plan(entries, policy, previous, skips_unknown)) catch Problems(_) { none }
 }
 
 // The same entries and rows in another order are refused too, or give the very same plan.
@@ -146,15 +180,30 @@ pub proof fn input_order_decides_nothing(
   policy: Policy,
   first_rows: [Row],
   second_rows: [Row],
+  skips_unknown: Bool,
 ) {
   require directory.are_reordered(first, second), is_permutation(first_rows, second_rows)
-  claim if plan_unless_refused(first, policy, first_rows) returns one
-      and plan_unless_refused(second, policy, second_rows) returns other {
+  claim if plan_unless_refused(first, policy, first_rows, skips_unknown) returns one
+      and plan_unless_refused(second, policy, second_rows, skips_unknown) returns other {
     identical(one, other)
   }
 
   directory.order_is_forgotten(first, second)
   address_rows.order_is_forgotten(first_rows, second_rows)
+}
+
+// If nobody has left, the option changes neither the plan nor whether there is one.
+pub proof fn skipping_nobody_changes_nothing(entries: [Entry], policy: Policy, previous: [Row]) {
+  require every skip: Skip { not names_leaver(entries, policy, skip) }
+  claim if plan_unless_refused(entries, policy, previous, true) returns one
+      and plan_unless_refused(entries, policy, previous, false) returns other {
+    identical(one, other)
+  }
+
+  if (some(Directory(entries)) catch _ { none }) is some(whole) {
+    leavers_are_called_for(entries, whole, policy)
+    prove skipping.find(whole, policy).first() is none
+  }
 }
 
 fn Plan.for_directory(
@@ -167,7 +216,9 @@ fn Plan.for_directory(
     identical(result.book.directory, old directory) and identical(result.book.policy, old policy)
   }
 
-  claim if succeeds { result.previous == old previous }
+  claim if succeeds {
+    result.previous == old previous and result.skips == old skips
+  }
 
   var problems = Problems {}
   check_domains(directory, policy, edit problems)

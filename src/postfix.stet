@@ -1,8 +1,8 @@
 // The mail server's tables, in Postfix's format.
 import ./address { Address }
+import ./directory { Skip }
 import ./plan { Plan }
 import ./routing
-import ./skipping { Skip }
 
 part proofs/postfix
 
@@ -169,6 +169,7 @@ fn skip_warning(plan: Plan, skip: Skip) -> Text {
 pub fn warnings(plan: Plan) -> List<Text> {
   claim is_answered(plan, "postmaster") or result.has(forward_advice(plan, "postmaster"))
   claim is_answered(plan, "abuse") or result.has(forward_advice(plan, "abuse"))
+  claim every skip in plan.skips { result.has(skip_warning(plan, skip)) }
 
   var found = plan.skips.map(skip => skip_warning(plan, skip))
   for main, entry in plan.book.directory.entries {

@@ -1,25 +1,41 @@
-// Takes the members and targets who have left off the lists and forwards that still name them.
-import ./address { Address }
-import ./directory { Directory }
+// Finds the members and targets who have left, on the lists and forwards that still name them.
+import ./directory { Directory, Skip }
 import ./policy { Policy }
 
-// A list or a forward, by its main address, and an address that it names but doesn't go to.
-pub data Skip { main: Address, target: Address }
-
-fn is_unknown(directory: Directory, policy: Policy, target: Address) -> Bool {
-  policy.companies.has(target.domain()) and not directory.owners.has(target)
+// Whether the list or forward names a target that's in a company's domain, but neither directory.
+pub spec fn is_called_for(skip: Skip, directory: Directory, policy: Policy) -> Bool {
+  directory.entries.get(skip.main) is some(entry)
+    and entry.targets().has(skip.target)
+    and policy.companies.has(skip.target.domain())
+    and not directory.owners.has(skip.target)
 }
 
-// Returns each skip once, sorted. A skipped address may be given to a newcomer, so it has to leave
-// the directory altogether, or they would get the list's mail.
-pub fn skip_unknown(edit directory: Directory, policy: Policy) -> List<Skip> {
+// Each skip comes once, and they're sorted.
+pub fn find(directory: Directory, policy: Policy) -> List<Skip> {
+  claim result.all_distinct(skip => skip)
+  claim every skip: Skip { result.has(skip) == is_called_for(skip, directory, policy) }
+
   var skips = Set<Skip>()
   for main, entry in directory.entries {
-    for target in entry.targets() {
-      if is_unknown(directory, policy, target) { skips.add(Skip { main, target }) }
+    invariant every skip: Skip {
+      skips.has(skip) == (not _rest.has(skip.main) and is_called_for(skip, directory, policy))
+    }
+
+    spec earlier = skips
+    for at, target in entry.targets() {
+      invariant every skip: Skip {
+        skips.has(skip)
+          == (earlier.has(skip)
+            or (skip.main == main
+              and entry.targets()[..at].has(skip.target)
+              and is_called_for(skip, directory, policy)))
+      }
+
+      if policy.companies.has(target.domain()) and not directory.owners.has(target) {
+        skips.add(Skip { main, target })
+      }
     }
   }
 
-  directory.drop_targets(Set.of(skips.map(skip => skip.target)))
   skips.keys().sorted_by(skip => (skip.main, skip.target))
 }
