@@ -130,55 +130,60 @@ still written, with exit code 0. To mend that, add a forward, as
 [example/harbor/forwards.csv](example/harbor/forwards.csv) does.
 
 ## What's proved
-For every plan that the program makes:
-- It has all of the input's people, lists, forwards and old addresses, and no others.
+Most of the proofs start from rows and settings that have already been read, and end at the text of
+the alias table, postfix/virtual. Reading the files, the other three tables, the notices, the sheets'
+text, and wording and printing the warnings are [only tested](#whats-only-tested). The proofs cover the
+runs that finish, and don't show that good input is accepted.
+
+Below, lists in one merger aren't "anyone else" to each other.
+
+For every run whose input is accepted:
+- It keeps all of the input's people, lists, forwards and old addresses, and adds none.
 - Each list and forward has just its members or targets, but for those that it skips. The rules below
   are about the ones that are left.
-- With `--skip-unknown`, it skips just the addresses that it names itself and that are in a company's
-  domain but in neither directory. The plan has a warning for each. Without the option nobody is
-  skipped, and with nobody to skip the option changes neither the plan nor whether there is one.
+- With `--skip-unknown`, a list or a forward skips just those of its own members or targets that are
+  in a company's domain but in neither directory. A warning is made for each. Without the option nobody
+  is skipped. With nobody to skip, the option changes neither the results nor what's refused.
 - Every person and list has a new address, in the new domain. Only merged lists share one, whatever
   the case.
 - No new address is a reserved word, is anyone else's old one, or is that of a forward or an outside
-  member.
+  member. The old addresses meant here are those in this run's directories, so not a leaver's.
 - Every merger in the policy is carried out, and no other lists are merged.
-- Each of a person's addresses, old or new, is routed to their new mailbox and nowhere else.
-- A list or a forward is routed once to each mailbox that it reached through any nesting or loop,
-  and to those of the lists that it's merged with, and to no others. One that no merger names
-  reaches exactly the employees that it reached before.
-- No mailbox is forwarded further. Each is routed only to itself, or is outside the old and new
-  domains and isn't routed at all.
-- postmaster@ and abuse@ in the new domain are each routed to someone, or the plan has a warning for it.
+- Each of a person's addresses, old or new, reaches their new mailbox and no other.
+- A list or a forward reaches everyone that it reached before, through any nesting or loop, and everyone
+  that the lists merged with it did. It reaches each of them once, and nobody else. So one that no
+  merger names reaches exactly the employees that it reached before.
+- No mailbox is forwarded further. Each leads only to itself, or is outside the old and new domains
+  and has no line of its own.
+- postmaster@ and abuse@ in the new domain each reach someone, or a warning is made for it.
 - After its heading, the alias table has one line for each old or new address that reaches anyone,
-  with that route, and no other line. No address has a space, a comma or a line break, or starts with #.
+  with just the mailboxes that it reaches, and no other line. No address has a space, a comma or a line
+  break, or starts with #.
 
-For every plan that's given an earlier sheet:
-- A person or an unmerged list has the new address of the row for its `address`, unless that row is
+For every such run that's given an earlier sheet:
+- A person or an unmerged list keeps the new address in the row for its `address`, unless that row is
   `earlier`.
-- The new address of a row with an owner is routed just as its old address is, and is given to nobody
-  else. The rules above about routes and the alias table cover it too.
-- Each address of a row with no owner is given to nobody, and isn't routed unless it's a forward's.
-  That leaves out one that's the new address of a row with an owner.
+- If a row has an owner, its new address reaches just whom its old address does, and isn't given to
+  anyone else. The rules above about where mail goes cover it too. The owner is whoever has the old
+  address now, who may not be the same person.
+- If a row has no owner, neither of its addresses is given to anyone, or reaches anyone unless it's a
+  forward's. The exception is one that's also the new address of a row with an owner.
 - The rows that are made for the new sheet have every pair of old and new address from the earlier
   one, every person's and list's pair, and no others. Their kinds, their order, and writing them and
-  reading them back are only tested, so the rule about a whole series of runs rests on tests too.
+  reading them back are only tested, so keeping an address through a series of runs rests on tests too.
 
-A policy has every reserved word that was read from its file, and just the mergers that were read,
-each with just its lists.
+Two things are proved about reading:
+- The policy keeps every reserved word that was read from its file, and just the mergers that were
+  read, each with just its lists.
+- No CSV file is accepted if a cell below its headings has a line break, an @ and the separator.
+  Finding which separator a file uses is only tested.
 
-No file is accepted with a row that has a line break, an @ and the separator in one cell. Finding
-which separator a file uses is only tested.
-
-Order decides neither the plan nor whether there is one. That's proved of each stage by itself:
-- Joining a list's or a forward's rows keeps just their members and aliases. Rows in another order
-  give the same lists and forwards, but for their order.
-- The people, lists and forwards may come in any order, and so may their members and aliases, and
-  the earlier sheet's rows.
-- So may the policy's mergers and their lists, its companies and their domains, its substitutions and
-  its reserved words.
-
-The other proofs start from rows and settings that have already been read, and end at the alias
-table's text. They cover the runs that finish, and don't show that good input is accepted.
+The order of the input changes neither who gets what, nor whether the input is refused. That's proved
+of each of these by itself, and only tested of them all together:
+- The rows of a list or a forward. Joining them keeps just their members and aliases.
+- The people, lists and forwards, their members and aliases, and the earlier sheet's rows.
+- The policy's mergers and their lists, its companies and their domains, its substitutions and its
+  reserved words.
 
 ## What's only tested
 - On generated companies, with all those orders shuffled, the program is compared with an independent
