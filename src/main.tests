@@ -482,3 +482,50 @@ test "the README's second run skips Pine's John Smith" with scenarios {
     }
   })
 }
+
+fn expect_refusal_of_announced(command: Str, sender: Str, address: Str) {
+  expect run_command(command) == CommandResult {
+    exit_code: 1,
+    stderr: "mailmaps: {sender} goes to {address}, which is in neither directory: "
+      + "an earlier run gave it out, and members go by their old addresses\n",
+  }
+
+  expect read_file("maps/addresses.csv") is none
+}
+
+test "a member who's named by their announced address stops the run" with scenarios {
+  command = each("{later} --skip-unknown", "{later}")
+  with_example(() => {
+    write_policy("a.example")
+    write_company("a", "ann@a.example,Ann,,Lee,,", "sales@a.example,,ann@a.example bo.ng@a.example")
+    write_company("b", "bng@b.example,Bo,,Ng,,")
+    write_last_sheet([
+      "ann@a.example,ann.lee@a.example,person",
+      "bng@b.example,bo.ng@a.example,person",
+      "sales@a.example,sales@a.example,list",
+    ])
+    expect_refusal_of_announced(command, "the list sales@a.example", "bo.ng@a.example")
+
+    // Once he has left, the address is retired, and can be skipped.
+    write_company("b")
+    outcome = run_command("{later} --skip-unknown")
+    expect (outcome.exit_code, outcome.stdout) == (0, "bng@b.example: bo.ng@a.example -> none\n")
+    expect outcome.stderr.contains("the list sales@a.example skips bo.ng@a.example")
+  })
+}
+
+test "a target that's someone's earlier address stops the run" with scenarios {
+  command = each("{later} --skip-unknown", "{later}")
+  with_example(() => {
+    write_policy("a.example")
+    write_company("a", "ann@a.example,Ann,,Lee,,")
+    forwards = "tips@b.example,ann@a.example Bo.Wu@a.example"
+    write_company("b", "bng@b.example,Bo,,Ng,,", forwards: forwards)
+    write_last_sheet([
+      "ann@a.example,ann.lee@a.example,person",
+      "bng@b.example,bo.ng@a.example,person",
+      "bng@b.example,bo.wu@a.example,earlier",
+    ])
+    expect_refusal_of_announced(command, "the forward tips@b.example", "bo.wu@a.example")
+  })
+}
