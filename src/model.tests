@@ -41,6 +41,14 @@ fn claimants(world: World, address: Text) -> List<Int> {
   })
 }
 
+// Whether a list or a forward names the address, though it's in neither directory.
+fn lingers(world: World, address: Text) -> Bool {
+  every_slot().any(slot => {
+    world.use_of(slot) is :list(targets, _) | :forward(targets)
+      and targets.any(target => olds[target] == address and world.has_left(target))
+  })
+}
+
 fn sheet_is_refused(world: World, previous: [SheetRow]) -> Bool {
   for row in previous {
     if not row.address.ends_with("@{world.domain()}") { return true }
@@ -49,6 +57,7 @@ fn sheet_is_refused(world: World, previous: [SheetRow]) -> Bool {
     }
 
     owner = row_owner(world, row) else continue
+    if lingers(world, row.address) { return true }
     rivals = owners_of(world, previous, row.address) + claimants(world, row.address)
     if rivals.any(rival => not count_as_one(world, owner, rival)) { return true }
     if world.reserves_bo and kept_address(world, previous, owner) == "bo@{world.domain()}" {

@@ -37,6 +37,12 @@ pub type Plan {
     }
   }
 
+  // Nobody who's still here is skipped, whether they're named by an old address or an announced
+  // one.
+  claim every skip in @skips {
+    not @book.directory.owners.has(skip.target) and not @book.announced.has(skip.target)
+  }
+
 spec fn everyone_has_an_address(book: AddressBook) -> Bool {
   every main, entry in book.directory.entries {
     entry.role is :forward(_) or book.new_addresses.has(holder_of(book.mergers, main))

@@ -1,3 +1,5 @@
+import ./address_rows { Row }
+import ./directory { Entry }
 import ./plan { Plan }
 import ./postfix
 import ./problems { Problems }
@@ -6,6 +8,11 @@ import ./samples { addresses, at, forward, list, person, policy_with, sheet }
 
 fn skip_warnings(plan: Plan) -> List<Text> {
   postfix.warnings(plan).filter(warning => warning.contains(" skips "))
+}
+
+fn refusals(entries: [Entry], policy: Policy, rows: [Row], skips_unknown: Bool) -> List<Text> {
+  _ = Plan(entries, policy, rows, skips_unknown) catch problems { return problems.messages }
+  []
 }
 
 test "each list or forward that itself names an unknown address gets one warning, in order" {
@@ -44,12 +51,15 @@ test "a newcomer who is given a skipped address doesn't get the list's mail" {
   expect routing.route(plan, at("board@a")) == addresses("x@out")
 }
 
-test "an announced address in an old domain is skipped, and still reaches its owner" {
-  entries = [person("ng@b", "Bo Ng"), list("board@a", "bo@a x@out")]
-  plan = Plan(entries, policy_with("x", "a"), sheet(["ng@b bo@a person"]), skips_unknown: true)
-  expect skip_warnings(plan) == ["the list board@a skips bo@a, which is in neither directory"]
-  expect routing.route(plan, at("board@a")) == addresses("x@out")
-  expect routing.route(plan, at("bo@a")) == addresses("bo@a")
+test "an owned row's new address is refused as a member, whatever its kind, owner and domain" {
+  domain = each("a", "new")
+  owner = each(person("ng@b", "Bo Ng"), person("bn@b ng@b", "Bo Ng"), list("it@b ng@b", ""))
+  sender = each(list("board@a", "bo@{domain} x@out"), forward("board@a", "Bo@{domain}"))
+  rows = sheet(["ng@b bo@{domain} {each("person", "list", "retired", "earlier")}"])
+  message = "{sender.description()} goes to bo@{domain}, which is in neither directory: "
+    + "an earlier run gave it out, and members go by their old addresses"
+  expect refusals([owner, sender], policy_with(`{given}`, domain), rows, each(true, false))
+    == [message]
 }
 
 test "an unknown member in a new domain that no company has is still refused" {
