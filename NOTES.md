@@ -27,6 +27,7 @@
 16. Nobody is skipped without a warning that names them.
 17. Only `--skip-unknown` skips anyone, and only a member or a target that's in a company's domain but
     in neither directory. If there's none, the option changes nothing.
+18. The new address of a sheet's row that has an owner is never skipped.
 
 ## Other rules
 - A merger widens only the lists that it names, and not a list or a forward that leads to one of them.
@@ -55,8 +56,8 @@
 - An old address belongs to one person, list or forward, so a forward can be in just one of the two
   directories. In a message about a collision, a forward's address in the new domain is called old too.
 - A member or a target that's in an old domain or the new one, but in neither directory, is refused.
-  With `--skip-unknown`, one in an old domain is skipped instead, even if that's the new domain too
-  and the address is someone's new one.
+  With `--skip-unknown`, one in an old domain is skipped instead, even if that's the new domain too,
+  unless rule 18 forbids it.
 - A warning about a skipped address names the list by its main old address, even if it's merged.
   These warnings come before the others.
 - A leaver's aliases aren't retired, so if the new domain is an old one, a newcomer may be given one.

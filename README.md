@@ -65,6 +65,8 @@ the exit code is 0. In the second run above, that's:
 - A list or a forward that's left with nobody is treated as an empty one, and gets that warning too.
 - These are still refused: a malformed member, an unknown one in a new domain that no company has,
   and a merger that names a list that isn't there.
+- So is a member or a target that's in neither directory, but is the new address of a row that has an
+  owner, whatever the row's kind. They haven't left, so name them by their old address.
 - Skipping an address doesn't retire it. If the new domain is an old one, a newcomer may be given it,
   but doesn't join the lists that skipped it.
 
@@ -142,8 +144,9 @@ For every run whose input is accepted:
 - Each list and forward has just its members or targets, but for those that it skips. The rules below
   are about the ones that are left.
 - With `--skip-unknown`, a list or a forward skips just those of its own members or targets that are
-  in a company's domain but in neither directory. A warning is made for each. Without the option nobody
-  is skipped. With nobody to skip, the option changes neither the results nor what's refused.
+  in a company's domain but in neither directory, and aren't the new address of a row that has an
+  owner. A warning is made for each. Without the option nobody is skipped. With nobody to skip, the
+  option changes neither the results nor what's refused.
 - Every person and list has a new address, in the new domain. Only merged lists share one, whatever
   the case.
 - No new address is a reserved word, is anyone else's old one, or is that of a forward or an outside

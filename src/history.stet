@@ -17,6 +17,26 @@ pub fn owner(directory: Directory, row: Row) -> Address? {
   if entry.role is :forward(_) { none } else { entry.address }
 }
 
+// Whether the address is the new one of a row that has an owner.
+pub spec fn is_announced(directory: Directory, rows: [Row], address: Address) -> Bool {
+  any row in rows {
+    row.new_address == address and owner(directory, row) is not none
+  }
+}
+
+pub fn announced_addresses(directory: Directory, rows: [Row]) -> Set<Address> {
+  claim every address: Address {
+    result.has(address) == is_announced(directory, rows, address)
+  }
+
+  var announced = Set<Address>()
+  for row in rows {
+    if owner(directory, row) is not none { announced.add(row.new_address) }
+  }
+
+  announced
+}
+
 // Whether the row's new address is its owner's, and is the very one that they have if they keep it.
 spec fn is_returned(book: AddressBook, row: Row) -> Bool {
   if owner(book.directory, row) is some(main) {
@@ -32,13 +52,9 @@ spec fn is_owned_or_retired(book: AddressBook, address: Address) -> Bool {
   book.announced.has(address) or book.retired.has(address)
 }
 
-// Whether each announced address is the new one of a row that has an owner.
+// Whether each of the book's announced addresses is one that the rows announce.
 spec fn are_from(book: AddressBook, rows: [Row]) -> Bool {
-  every address, _ in book.announced {
-    any row in rows {
-      row.new_address == address and owner(book.directory, row) is not none
-    }
-  }
+  every address, _ in book.announced { is_announced(book.directory, rows, address) }
 }
 
 // Whether the row has an owner, or else neither of its addresses is free.

@@ -97,7 +97,8 @@ test "members and mergers can't name anyone by an address from the sheet" {
   policy = policy_with(usual, more: `"mergers": {"x": ["crew@new"]}`)
   expect Plan(entries, policy, sheet(["team@a crew@new list"])) fails Problems {
     messages: [
-      "the list all@a goes to crew@new, which is in neither directory",
+      "the list all@a goes to crew@new, which is in neither directory: "
+        + "an earlier run gave it out, and members go by their old addresses",
       "the merger x@new names crew@new, which isn't a list",
     ],
   }

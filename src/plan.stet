@@ -60,7 +60,7 @@ spec fn are_known_or_outside(targets: [Address], directory: Directory, policy: P
 
 // An unknown target in one of the companies' domains is refused, unless it's been skipped. Its
 // address could be given out, and whoever got it would join a list that nobody had put them on.
-fn check_domains(directory: Directory, policy: Policy, edit problems: Problems) {
+fn check_domains(directory: Directory, policy: Policy, previous: [Row], edit problems: Problems) {
   claim if problems.messages.is_empty() {
     every _, entry in directory.entries { are_known_or_outside(entry.targets(), directory, policy) }
   }
@@ -75,6 +75,7 @@ fn check_domains(directory: Directory, policy: Policy, edit problems: Problems) 
     }
   }
 
+  announced = history.announced_addresses(directory, previous)
   for _, entry in directory.entries {
     invariant if problems.messages.is_empty() {
       every main, done in directory.entries {
@@ -90,7 +91,12 @@ fn check_domains(directory: Directory, policy: Policy, edit problems: Problems) 
 
       if directory.owners.has(target) { continue }
       if policy.companies.has(target.domain()) or target.domain() == policy.domain {
-        problems.add("{entry.description()} goes to {target}, which is in neither directory")
+        var message = "{entry.description()} goes to {target}, which is in neither directory"
+        if announced.has(target) {
+          message.add(": an earlier run gave it out, and members go by their old addresses")
+        }
+
+        problems.add(message)
       }
     }
   }
@@ -106,15 +112,25 @@ fn check_addresses(book: AddressBook, edit problems: Problems) {
   }
 }
 
+spec fn has_owner(entries: [Entry], row: Row) -> Bool {
+  any entry in entries {
+    entry.role is not :forward(_)
+      and (entry.address == row.old_address or entry.aliases.has(row.old_address))
+  }
+}
+
 // Whether the skip's list or forward names its target, which is in a company's domain but is no
-// entry's address or alias.
-spec fn names_leaver(entries: [Entry], policy: Policy, skip: Skip) -> Bool {
+// entry's address or alias, and isn't the new address in any person's or list's row.
+spec fn names_leaver(entries: [Entry], policy: Policy, previous: [Row], skip: Skip) -> Bool {
   policy.companies.has(skip.target.domain())
     and (any entry in entries {
       entry.address == skip.main and entry.targets().has(skip.target)
     })
-    and every entry in entries {
+    and (every entry in entries {
       entry.address != skip.target and not entry.aliases.has(skip.target)
+    })
+    and every row in previous {
+      row.new_address != skip.target or not has_owner(entries, row)
     }
 }
 
@@ -132,7 +148,8 @@ pub fn Plan.new(
   claim if succeeds { result.skips.all_distinct(skip => skip) }
   claim if succeeds {
     every skip: Skip {
-      result.skips.has(skip) == (skips_unknown and names_leaver(entries, old policy, skip))
+      result.skips.has(skip)
+        == (skips_unknown and names_leaver(entries, old policy, previous, skip))
     }
   }
 
@@ -161,13 +178,14 @@ pub fn Plan.new(
 
   var directory = Directory(entries)
   spec whole = directory
-  proof leavers_are_called_for(entries, whole, policy)
-  skips = if skips_unknown { skipping.find(directory, policy) } else { [] }
+  rows = address_rows.in_order(previous)
+  proof leavers_are_called_for(entries, whole, policy, previous, rows)
+  skips = if skips_unknown { skipping.find(directory, policy, rows) } else { [] }
 
   // A skipped address may be given to a newcomer, who would get the list's mail if it stayed there.
   if not skips.is_empty() { directory.drop_targets(skips) }
   proof only_skips_are_dropped(entries, whole, directory, skips)
-  Plan.for_directory(directory, policy, address_rows.in_order(previous), skips)
+  Plan.for_directory(directory, policy, rows, skips)
 }
 
 fn plan_unless_refused(
@@ -200,15 +218,16 @@ pub proof fn input_order_decides_nothing(
 
 // If nobody has left, the option changes neither the plan nor whether there is one.
 pub proof fn skipping_nobody_changes_nothing(entries: [Entry], policy: Policy, previous: [Row]) {
-  require every skip: Skip { not names_leaver(entries, policy, skip) }
+  require every skip: Skip { not names_leaver(entries, policy, previous, skip) }
   claim if plan_unless_refused(entries, policy, previous, true) returns one
       and plan_unless_refused(entries, policy, previous, false) returns other {
     identical(one, other)
   }
 
   if (some(Directory(entries)) catch _ { none }) is some(whole) {
-    leavers_are_called_for(entries, whole, policy)
-    prove skipping.find(whole, policy).first() is none
+    spec rows = address_rows.in_order(previous)
+    leavers_are_called_for(entries, whole, policy, previous, rows)
+    prove skipping.find(whole, policy, rows).first() is none
   }
 }
 
@@ -218,6 +237,11 @@ fn Plan.for_directory(
   take previous: List<Row>,
   take skips: List<Skip>,
 ) -> Plan {
+  proved require every skip in skips {
+    not directory.owners.has(skip.target)
+      and not history.is_announced(directory, previous, skip.target)
+  }
+
   claim if succeeds {
     identical(result.book.directory, old directory) and identical(result.book.policy, old policy)
   }
@@ -227,7 +251,7 @@ fn Plan.for_directory(
   }
 
   var problems = Problems {}
-  check_domains(directory, policy, edit problems)
+  check_domains(directory, policy, previous, edit problems)
   var book = AddressBook(directory, policy, edit problems)
   collisions = naming.give_out_addresses(edit book, edit problems, previous)
   problems.fail_if_any()

@@ -262,4 +262,7 @@ pub proof fn address_with_no_owner_is_retired(plan: Plan, row: Row, address: Add
   claim not plan.book.new_holders.has(address)
   claim route(plan, address).is_empty()
     or plan.book.directory.find(address)?.role is some(:forward(_))
+
+  prove not plan.book.announced.has(address)
+  prove plan.book.retired.has(address)
 }

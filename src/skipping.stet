@@ -1,24 +1,37 @@
 // Finds the members and targets who have left, on the lists and forwards that still name them.
+import ./address_rows { Row }
 import ./directory { Directory, Skip }
+import ./history
 import ./policy { Policy }
 
-// Whether the list or forward names a target that's in a company's domain, but neither directory.
-pub spec fn is_called_for(skip: Skip, directory: Directory, policy: Policy) -> Bool {
+// Whether the list or forward names a target that's in a company's domain, but neither directory,
+// and that no earlier run gave to anyone who's still here.
+pub spec fn is_called_for(
+  skip: Skip,
+  directory: Directory,
+  policy: Policy,
+  previous: [Row],
+) -> Bool {
   directory.entries.get(skip.main) is some(entry)
     and entry.targets().has(skip.target)
     and policy.companies.has(skip.target.domain())
     and not directory.owners.has(skip.target)
+    and not history.is_announced(directory, previous, skip.target)
 }
 
 // Each skip comes once, and they're sorted.
-pub fn find(directory: Directory, policy: Policy) -> List<Skip> {
+pub fn find(directory: Directory, policy: Policy, previous: [Row]) -> List<Skip> {
   claim result.all_distinct(skip => skip)
-  claim every skip: Skip { result.has(skip) == is_called_for(skip, directory, policy) }
+  claim every skip: Skip {
+    result.has(skip) == is_called_for(skip, directory, policy, previous)
+  }
 
+  announced = history.announced_addresses(directory, previous)
   var skips = Set<Skip>()
   for main, entry in directory.entries {
     invariant every skip: Skip {
-      skips.has(skip) == (not _rest.has(skip.main) and is_called_for(skip, directory, policy))
+      skips.has(skip)
+        == (not _rest.has(skip.main) and is_called_for(skip, directory, policy, previous))
     }
 
     spec earlier = skips
@@ -28,12 +41,11 @@ pub fn find(directory: Directory, policy: Policy) -> List<Skip> {
           == (earlier.has(skip)
             or (skip.main == main
               and entry.targets()[..at].has(skip.target)
-              and is_called_for(skip, directory, policy)))
+              and is_called_for(skip, directory, policy, previous)))
       }
 
-      if policy.companies.has(target.domain()) and not directory.owners.has(target) {
-        skips.add(Skip { main, target })
-      }
+      if directory.owners.has(target) or announced.has(target) { continue }
+      if policy.companies.has(target.domain()) { skips.add(Skip { main, target }) }
     }
   }
 

@@ -11,15 +11,26 @@ spec fn has_just(directory: Directory, entries: [Entry]) -> Bool {
     }
 }
 
-proof fn leavers_are_called_for(entries: [Entry], whole: Directory, policy: Policy) {
-  require has_just(whole, entries)
+proof fn leavers_are_called_for(
+  entries: [Entry],
+  whole: Directory,
+  policy: Policy,
+  previous: [Row],
+  sorted: [Row],
+) {
+  require has_just(whole, entries), is_permutation(sorted, previous)
   claim every skip: Skip {
-    skipping.is_called_for(skip, whole, policy) == names_leaver(entries, policy, skip)
+    skipping.is_called_for(skip, whole, policy, sorted)
+      == names_leaver(entries, policy, previous, skip)
   }
 
   prove every address: Address {
     whole.owners.has(address)
       == any entry in entries { entry.address == address or entry.aliases.has(address) }
+  }
+
+  prove every row: Row {
+    (history.owner(whole, row) is not none) == has_owner(entries, row)
   }
 }
 
