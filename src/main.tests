@@ -529,3 +529,41 @@ test "a target that's someone's earlier address stops the run" with scenarios {
     expect_refusal_of_announced(command, "the forward tips@b.example", "bo.wu@a.example")
   })
 }
+
+test "a person and a list pass over skipped addresses, and the sheet says why" with scenarios {
+  with_example(() => {
+    write_policy("a.example")
+    write_company(
+      "a",
+      "ann@a.example,Ann,,Lee,,",
+      "sales@a.example,,ann@a.example bo.ng@a.example",
+      "tips@a.example,ann@a.example Press@a.example",
+    )
+    write_company("b", "bng@b.example,Bo,,Ng,,", "press@b.example,,bng@b.example")
+    write_last_sheet([])
+    expect changes_printed("{later} --skip-unknown") == [
+      "ann@a.example: none -> ann.lee@a.example",
+      "bng@b.example: none -> bo.ng2@a.example",
+      "press@b.example: none -> press-birch@a.example",
+      "sales@a.example: none -> sales@a.example",
+    ]
+    expect lines_of("maps/addresses.csv").filter(line => line.contains("bo.ng@")) == [
+      `"bng@b.example","bo.ng2@a.example","person","Bo Ng","Birch",`
+        + `"bo.ng@a.example is a skipped address that a list or forward still names"`,
+    ]
+  })
+}
+
+test "a merger can't be named as a skipped address is" with scenarios {
+  with_example(() => {
+    merger = `"mergers": {"team": ["sales@a.example", "sales@b.example"]}`
+    write_policy("a.example", "{full_names}, {merger}")
+    write_company("a", "ann@a.example,Ann,,Lee,,", "sales@a.example,,ann@a.example team@a.example")
+    write_company("b", "bng@b.example,Bo,,Ng,,", "sales@b.example,,bng@b.example")
+    expect run_command(skipping_run) == CommandResult {
+      exit_code: 1,
+      stderr: "mailmaps: a merger needs another name: "
+        + "team@a.example is a skipped address that a list or forward still names\n",
+    }
+  })
+}
