@@ -69,12 +69,13 @@ fn sheet_is_refused(world: World, previous: [SheetRow]) -> Bool {
     .any(address => claimants(world, address).any(slot => world.use_of(slot) is not :forward(_)))
 }
 
-// Whether the sheet is refused, or a merger's name is reserved or is an old address of anything but
-// its own lists.
+// Whether the sheet is refused, or a merger's name is reserved, is skipped, or is an old address of
+// anything but its own lists.
 pub fn is_refused(world: World, previous: [SheetRow] = []) -> Bool {
   sheet_is_refused(world, previous) or every_slot().any(slot => {
     merger = world.merger(slot) else return false
     if merger == :bo and world.reserves_bo { return true }
+    if lingers(world, "{merger}@{world.domain()}") { return true }
     olds.find("{merger}@{world.domain()}") is some(at)
       and world.owner(at) is some(owner)
       and world.merger(owner) != merger
@@ -108,6 +109,10 @@ fn obstacle(
   }
 
   if retired_addresses(world, previous).has(address) { return "{address} is a retired address" }
+  if lingers(world, address) {
+    return "{address} is a skipped address that a list or forward still names"
+  }
+
   none
 }
 

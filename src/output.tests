@@ -190,6 +190,15 @@ test "a leaver is refused without the option, and otherwise it changes nothing" 
   expect postfix.warnings(skipping) == postfix.warnings(plain)
 }
 
+test "a skipped address is nowhere in the four tables" (drawn: World, seed: Int) {
+  world = World { ..drawn, keeps_domain: true, leavers_linger: true }
+  plan = world.plan(seed) catch Problems(_) { return }
+  for name in ["virtual", "mailboxes", "sender_canonical", "domains"] {
+    text = table_lines(plan, name).join(" ").replace(",", "")
+    for (_, leaver) in Model(world).skips() { expect not text.words().has(olds[leaver]) }
+  }
+}
+
 test "both sheets match the model" (world: World, seed: Int) {
   if model.is_refused(world) { return }
   (plan, expected) = (world.plan(seed), Model(world))

@@ -2,7 +2,7 @@
 import ./address { Address }
 import ./address_book { Holder, holder_of }
 import ./address_rows { Row }
-import ./directory { Entry }
+import ./directory { Entry, Skip }
 import ./history
 import ./plan { Plan, is_outside }
 import ./reach
@@ -265,4 +265,11 @@ pub proof fn address_with_no_owner_is_retired(plan: Plan, row: Row, address: Add
 
   prove not plan.book.announced.has(address)
   prove plan.book.retired.has(address)
+}
+
+// Nor does it if the leaver is known only from a list or a forward that skips them.
+pub proof fn skipped_address_reaches_nobody(plan: Plan, skip: Skip) {
+  require plan.skips.has(skip)
+  claim every main: Address { plan.new_address(main) != skip.target }
+  claim route(plan, skip.target).is_empty()
 }

@@ -44,10 +44,10 @@ test "merged lists each get their own warning" {
   expect routing.route(plan, at("sales@a")) == addresses("x@out y@out")
 }
 
-test "a newcomer who is given a skipped address doesn't get the list's mail" {
-  entries = [person("ng@b", "Bo Ng"), list("board@a", "bo@a x@out")]
-  plan = Plan(entries, policy_with(`{given}`, "a"), skips_unknown: true)
-  expect plan.new_address(at("ng@b")) == at("bo@a")
+test "a leaver's namesake gets neither the skipped address nor the list's mail" {
+  entries = [person("ng@b", "Bo Ng"), list("board@a", "bo@a bo2@a x@out")]
+  plan = Plan(entries, policy_with(`{given} {given}{n}`, "a"), skips_unknown: true)
+  expect plan.new_address(at("ng@b")) == at("bo3@a")
   expect routing.route(plan, at("board@a")) == addresses("x@out")
 }
 
