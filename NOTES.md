@@ -1,9 +1,7 @@
 # Notes
 
 ## Open questions
-- Should a skipped address be kept from newcomers, if the new domain is an old one? For now it's as
-  free as if it had been deleted from the rows: only the sheet that `--previous` names retires it.
-  Whoever gets it doesn't join the lists that skipped it.
+None.
 
 ## Rules that must always hold
 1. Every old personal address still reaches the same person, and nobody else.
@@ -28,6 +26,7 @@
 17. Only `--skip-unknown` skips anyone, and only a member or a target that's in a company's domain but
     in neither directory. If there's none, the option changes nothing.
 18. The new address of a sheet's row that has an owner is never skipped.
+19. No address that a run skips is anyone's new address, or has a line in its tables.
 
 ## Other rules
 - A merger widens only the lists that it names, and not a list or a forward that leads to one of them.
@@ -42,6 +41,7 @@
 - An address that only goes on reaching its owner may be a reserved word, as an alias may.
 - A collision over an address from the sheet says that it's retired, or that it went to another
   person or list in an earlier run. One over a kept address is worded as any other that's taken.
+  One over an address that's both retired and skipped says that it's retired.
 - A person's kept address may have a slash, which is written %2F in their notice's name and their
   mailbox's folder.
 - A retired address in a domain that the policy no longer has may be a member, as any outside one may.

@@ -67,8 +67,12 @@ the exit code is 0. In the second run above, that's:
   and a merger that names a list that isn't there.
 - So is a member or a target that's in neither directory, but is the new address of a row that has an
   owner, whatever the row's kind. They haven't left, so name them by their old address.
-- Skipping an address doesn't retire it. If the new domain is an old one, a newcomer may be given it,
-  but doesn't join the lists that skipped it.
+- A skipped address is given to nobody in that run. A person or a list goes on to the next pattern or
+  number, and the sheet's `collision` says why. A merger with that name is refused.
+
+**Skipping an address doesn't retire it,** and adds no row to the sheet. Once no list or forward names
+the address, it's free unless it's retired. So if the new domain is an old one, a later run may give it
+to a namesake.
 
 ## The directories
 Each company has a folder with three UTF-8 CSV files, as in [example/](example). Every file and
@@ -147,6 +151,7 @@ For every run whose input is accepted:
   in a company's domain but in neither directory, and aren't the new address of a row that has an
   owner. A warning is made for each. Without the option nobody is skipped. With nobody to skip, the
   option changes neither the results nor what's refused.
+- No skipped address is anyone's new one, or has a line in the alias table.
 - Every person and list has a new address, in the new domain. Only merged lists share one, whatever
   the case.
 - No new address is a reserved word, is anyone else's old one, or is that of a forward or an outside
@@ -193,6 +198,7 @@ of each of these by itself, and only tested of them all together:
   model (src/model.tests and src/output.tests). That covers which input is accepted, which pattern
   and which person wins, the mailbox, domain and sender tables, both sheets, every notice, just
   which addresses get a warning that they reach nobody, and the words and order of those about skips.
+  It also covers that a skipped address is in none of those tables.
 - So are runs that are given generated sheets, and series of five runs with turnover between them.
   That covers which sheets are refused and the changes that are printed. Each is also run again on
   its own sheet, and has to write the same tables and report no change.

@@ -1,7 +1,7 @@
 // Who holds each address, old or new. Every new address is given out here, so the rules about them
 // hold however the addresses are chosen.
 import ./address { Address }
-import ./directory { Directory }
+import ./directory { Directory, Skip }
 import ./mergers { Mergers }
 import ./policy { Policy }
 import ./problems { Problems }
@@ -10,12 +10,19 @@ import ./problems { Problems }
 pub type Holder = entry(Address) | merger(Address)
 
 // Why an address can't be given to someone.
-pub type Obstacle = reserved | taken | old_address_of(Holder) | announced_for(Holder) | retired
+pub type Obstacle =
+  | reserved
+  | taken
+  | old_address_of(Holder)
+  | announced_for(Holder)
+  | retired
+  | skipped
 
 pub type AddressBook {
   pub readonly directory: Directory,
   pub readonly policy: Policy,
   pub readonly mergers: Mergers,
+  pub readonly skipped: Set<Address>,  // The leavers whom a list or a forward still names.
   pub readonly new_addresses: Map<Holder, Address> = Map(),
   pub readonly new_holders: Map<Address, Holder> = Map(),
 
@@ -36,6 +43,9 @@ pub type AddressBook {
 
   // A reserved word is never given out.
   claim every address, _ in @new_holders { not @policy.reserved.has(address) }
+
+  // Nor is a skipped address, since whoever got it would get the leaver's mail.
+  claim every address, _ in @new_holders { not @skipped.has(address) }
 
   // No new address is anyone else's old one.
   claim every address, holder in @new_holders {
@@ -93,15 +103,18 @@ pub fn AddressBook.new(
   take directory: Directory,
   take policy: Policy,
   edit problems: Problems,
+  skips: [Skip] = [],
 ) -> AddressBook {
   claim identical(result.directory, old directory) and identical(result.policy, old policy)
+  claim every skip in skips { result.skipped.has(skip.target) }
   claim result.announced.is_empty() and result.retired.is_empty()
   claim if problems.messages.is_empty() {
     mergers.are_carried_out(result.mergers, result.policy.mergers, result.directory)
   }
 
   merged = mergers.resolve(policy.mergers, directory, edit problems)
-  AddressBook { directory, policy, mergers: merged }
+  skipped = Set.of(skips.map(skip => skip.target))
+  AddressBook { directory, policy, mergers: merged, skipped }
 }
 
 fn AddressBook.old_holder(self, address: Address) -> Holder? {
@@ -128,7 +141,8 @@ fn AddressBook.obstacle(self, holder: Holder, address: Address) -> Obstacle? {
   if @old_holder(address) is some(other) and other != holder { return :old_address_of(other) }
   if @new_holders.has(address) { return :taken }
   if @announced.get(address) is some(other) and other != holder { return :announced_for(other) }
-  if @retired.has(address) { :retired } else { none }
+  if @retired.has(address) { return :retired }
+  if @skipped.has(address) { :skipped } else { none }
 }
 
 // Gives the address out, or else returns why it can't be.

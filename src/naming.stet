@@ -141,6 +141,7 @@ pub fn Collision.explanation(self) -> Text {
     :old_address_of(_) => "{@wanted} is the old address of another person, list or forward"
     :announced_for(_) => "{@wanted} went to another person or list in an earlier run"
     :retired => "{@wanted} is a retired address"
+    :skipped => "{@wanted} is a skipped address that a list or forward still names"
   }
 }
 

@@ -43,6 +43,9 @@ pub type Plan {
     not @book.directory.owners.has(skip.target) and not @book.announced.has(skip.target)
   }
 
+  // No skipped address is given out.
+  claim every skip in @skips { not @book.new_holders.has(skip.target) }
+
 spec fn everyone_has_an_address(book: AddressBook) -> Bool {
   every main, entry in book.directory.entries {
     entry.role is :forward(_) or book.new_addresses.has(holder_of(book.mergers, main))
@@ -181,8 +184,6 @@ pub fn Plan.new(
   rows = address_rows.in_order(previous)
   proof leavers_are_called_for(entries, whole, policy, previous, rows)
   skips = if skips_unknown { skipping.find(directory, policy, rows) } else { [] }
-
-  // A skipped address may be given to a newcomer, who would get the list's mail if it stayed there.
   if not skips.is_empty() { directory.drop_targets(skips) }
   proof only_skips_are_dropped(entries, whole, directory, skips)
   Plan.for_directory(directory, policy, rows, skips)
@@ -252,7 +253,7 @@ fn Plan.for_directory(
 
   var problems = Problems {}
   check_domains(directory, policy, previous, edit problems)
-  var book = AddressBook(directory, policy, edit problems)
+  var book = AddressBook(directory, policy, edit problems, skips)
   collisions = naming.give_out_addresses(edit book, edit problems, previous)
   problems.fail_if_any()
 

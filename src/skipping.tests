@@ -5,6 +5,7 @@ import ./postfix
 import ./problems { Problems }
 import ./routing
 import ./samples { addresses, at, forward, list, person, policy_with, sheet }
+import ./sheets
 
 fn skip_warnings(plan: Plan) -> List<Text> {
   postfix.warnings(plan).filter(warning => warning.contains(" skips "))
@@ -67,4 +68,13 @@ test "an unknown member in a new domain that no company has is still refused" {
   expect Plan(entries, policy_with("x"), skips_unknown: true) fails Problems {
     messages: ["the list team@b goes to ann@new, which is in neither directory"],
   }
+}
+
+test "a skipped address is free once nothing names it, unless it's retired" {
+  (newcomer, policy) = (person("ng@b", "Bo Ng"), policy_with(`{given} {given}{n}`, "a"))
+  (rows, given) = each((sheet([]), "bo@a"), (sheet(["bo@a bo@a person"]), "bo2@a"))
+  first = Plan([list("board@a", "bo@a")], policy, rows, skips_unknown: true)
+  previous = address_rows.parse(sheets.new_addresses(first), policy.domain)
+  second = Plan([newcomer, list("board@a", "")], policy, previous, skips_unknown: true)
+  expect second.new_address(at("ng@b")) == at(given)
 }
