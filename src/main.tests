@@ -366,7 +366,7 @@ test "a slash in a kept address doesn't name another folder" with scenarios {
   })
 }
 
-// The rest are about members who have left.
+// The next are about members who have left.
 const skipping_run = "a b --policy policy.json --out maps --skip-unknown"
 
 const sales_skips_bo =
@@ -565,5 +565,26 @@ test "a merger can't be named as a skipped address is" with scenarios {
       stderr: "mailmaps: a merger needs another name: "
         + "team@a.example is a skipped address that a list or forward still names\n",
     }
+  })
+}
+
+// The next are about replaced mailboxes.
+test "a replaced mailbox gets a warning, which the next run doesn't repeat" with scenarios {
+  with_example(() => {
+    write_policy("n.example")
+    write_company("a", "aoh@a.example,Ann,,Oh,,alee@a.example")
+    write_company("b", forwards: "postmaster@n.example,aoh@a.example")
+    write_last_sheet(["alee@a.example,ann.lee@n.example,person"])
+    no_abuse = "mailmaps: warning: abuse@n.example reaches nobody, so its mail will be refused: "
+      + "add a forward from it to someone\n"
+    expect run_command(later) == CommandResult {
+      stdout: "alee@a.example: ann.lee@n.example -> none\naoh@a.example: none -> ann.oh@n.example\n",
+      stderr: no_abuse
+        + "mailmaps: warning: the mailbox ann.lee@n.example is replaced by ann.oh@n.example, "
+        + "and its stored mail isn't moved\n",
+    }
+
+    expect run_command("a b --policy policy.json --out maps2 --previous maps/addresses.csv")
+      == CommandResult { stderr: no_abuse }
   })
 }
