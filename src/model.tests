@@ -237,6 +237,17 @@ pub fn Model.carried(self) -> List<SheetRow> {
   })
 }
 
+// Each new address of a `person` row whose owner is now a person with another, and that other.
+pub fn Model.replaced_mailboxes(self) -> List<(Text, Text)> {
+  pairs = @people().flat_map(person => {
+    @previous
+      .filter(row => row.kind == "person" and row_owner(@world, row) == person)
+      .map(row => (row.address, @given[person]))
+  })
+
+  Set.of(pairs).keys().filter(((before, after)) => before != after).sorted()
+}
+
 pub fn Model.changes(self) -> List<Text> {
   every_slot().filter_map(slot => {
     row = @previous.first_where(row => row.slot == slot and row.kind is "person" | "list")

@@ -7,7 +7,7 @@ import ./directory_files { parse }
 import ./model { Model, SheetRow }
 import ./policy { Policy }
 import ./problems { Problems }
-import ./worlds { Slot, Use, World, every_slot, olds, sheet_header }
+import ./worlds { Name, Slot, Use, World, every_slot, olds, sheet_header }
 
 fn file_text(plan: Plan, name: Str) -> Text {
   [(_, text)] = documents(plan).filter(file => file.0 == name) else panic("one file has each name")
@@ -17,6 +17,12 @@ fn file_text(plan: Plan, name: Str) -> Text {
 fn table_lines(plan: Plan, name: Str) -> List<Text> {
   text = file_text(plan, "postfix/{name}")
   text.lines().filter(line => not line.starts_with("#")).map(line => copy line)
+}
+
+fn route_text(plan: Plan, address: Str) -> Text {
+  lines = table_lines(plan, "virtual")
+  line = lines.first_where(line => line.starts_with("{address}\t")) else panic("it's routed")
+  line.trim_prefix("{address}\t")
 }
 
 fn sheet_rows(plan: Plan, name: Str) -> List<Text> {
@@ -164,6 +170,10 @@ fn expected_warnings(expected: Model) -> List<Text> {
     warnings.push("{address} {harm}: add a forward from it to someone")
   }
 
+  for (before, after) in expected.replaced_mailboxes() {
+    warnings.push("the mailbox {before} is replaced by {after}, and its stored mail isn't moved")
+  }
+
   warnings
 }
 
@@ -246,6 +256,7 @@ fn checked_run(world: World, seed: Int, sheet: Str) -> Plan? {
 
   rerun = world.plan(seed +% 1, file_text(plan, "addresses.csv"))
   expect changes.since_last_run(rerun).is_empty()
+  expect not postfix.warnings(rerun).any(warning => warning.starts_with("the mailbox "))
   for name in ["virtual", "mailboxes", "sender_canonical", "domains"] {
     expect table_lines(rerun, name) == table_lines(plan, name)
   }
@@ -294,6 +305,30 @@ test "through a series of runs, no address strays and each run matches the model
     sheet = file_text(plan, "addresses.csv")
     for cells in csv.rows(sheet, ',')[1..] { ever_given.add((cells[0], cells[1])) }
     expect_no_stray_mail(world, plan, ever_given)
+  }
+}
+
+test "whoever's mail goes to another mailbox than in the last run gets a warning" (
+  first: World,
+  moves: [(Slot, Name); 3],
+  seed: Int,
+) {
+  before = checked_run(first, seed, sheet_header) else return
+  people = Model(first).people()
+
+  // Some people take a new name and main address, and keep the former address as an alias.
+  var second = first
+  for at, (slot, name) in moves {
+    second.slots[people.get(at) else break] = :alias(slot)
+    second.slots[slot] = :person(name, none)
+  }
+
+  after = checked_run(second, seed, file_text(before, "addresses.csv")) else return
+  for person in people {
+    if second.use_of(second.owner(person) else continue) is not :person(_, _) { continue }
+    (was, now) = (route_text(before, olds[person]), route_text(after, olds[person]))
+    warning = "the mailbox {was} is replaced by {now}, and its stored mail isn't moved"
+    expect postfix.warnings(after).has(warning) == (was != now)
   }
 }
 

@@ -165,11 +165,31 @@ fn skip_warning(plan: Plan, skip: Skip) -> Text {
   "{plan.book.describe(:entry(skip.main))} skips {skip.target}, which is in neither directory"
 }
 
+// Whether the last sheet gave the mailbox `before` to someone who now has another, `after`.
+spec fn is_replaced(plan: Plan, before: Address, after: Address) -> Bool {
+  before != after and any row in plan.previous {
+    row.kind == :person
+      and row.new_address == before
+      and plan.book.directory.owners.get(row.old_address) is some(main)
+      and plan.book.directory.entries.get(main)?.role is some(:person(_))
+      and plan.new_address(main) == after
+  }
+}
+
+fn replacement_warning(before: Address, after: Address) -> Text {
+  "the mailbox {before} is replaced by {after}, and its stored mail isn't moved"
+}
+
 // What an administrator should know before installing the tables.
 pub fn warnings(plan: Plan) -> List<Text> {
   claim is_answered(plan, "postmaster") or result.has(forward_advice(plan, "postmaster"))
   claim is_answered(plan, "abuse") or result.has(forward_advice(plan, "abuse"))
   claim every skip in plan.skips { result.has(skip_warning(plan, skip)) }
+  claim every before: Address {
+    every after: Address {
+      if is_replaced(plan, before, after) { result.has(replacement_warning(before, after)) }
+    }
+  }
 
   var found = plan.skips.map(skip => skip_warning(plan, skip))
   for main, entry in plan.book.directory.entries {

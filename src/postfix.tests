@@ -1,4 +1,4 @@
-import ./samples { forward, list, person, policy_with }
+import ./samples { forward, list, person, policy_with, sheet }
 
 fn sample_plan() -> Plan {
   entries = [
@@ -81,4 +81,32 @@ test "a domain that's too long to have a postmaster gets the warnings" {
   domain = "x.".repeat(124) + "x"
   expect warnings(Plan([], policy_with("x", domain)))
     == unanswered("postmaster@{domain} abuse@{domain}")
+}
+
+test "each replaced mailbox gets one warning, in order, and no other row gets any" {
+  entries = [
+    person("ann@a p@a q@a r@a s@a", "Ann"),
+    person("bo@b t@b u@b v@b", "Bo"),
+    list("team@b w@b", "x@out"),
+    forward("desk@b", "bo@b"),
+  ]
+  rows = sheet([
+    "p@a zoe@new person",
+    "q@a zoe@new person",
+    "r@a al@new person",
+    "s@a ann@new person",
+    "t@b cy@new person",
+    "t@b di@new earlier",
+    "u@b ed@new retired",
+    "v@b crew@new list",
+    "w@b flo@new person",
+    "desk@b gus@new person",
+    "gone@b hal@new person",
+  ])
+  expect warnings(Plan(entries, policy_with(`{given}`), rows))
+    == unanswered("postmaster@new abuse@new") + [
+      "the mailbox al@new is replaced by ann@new, and its stored mail isn't moved",
+      "the mailbox cy@new is replaced by bo@new, and its stored mail isn't moved",
+      "the mailbox zoe@new is replaced by ann@new, and its stored mail isn't moved",
+    ]
 }
