@@ -27,6 +27,7 @@ None.
     in neither directory. If there's none, the option changes nothing.
 18. The new address of a sheet's row that has an owner is never skipped.
 19. No address that a run skips is anyone's new address, or has a line in its tables.
+20. With `--previous`, nobody's mailbox is replaced without a warning that names both mailboxes.
 
 ## Other rules
 - A merger widens only the lists that it names, and not a list or a forward that leads to one of them.

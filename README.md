@@ -35,6 +35,15 @@ or an alias.
   an owner. A retired address is given to nobody, and is left out of the tables unless a forward has it.
 - Members, targets and mergers still go by the directories' addresses.
 
+Someone who has a new `address`, with the former one as an alias, may get another new address, and so
+an empty mailbox. Each new address of a `person` row whose owner is now a person with a different one
+gets a warning. These come after the other warnings, sorted by their first address, and the next run
+doesn't repeat them. **Move the stored mail yourself.**
+
+    mailmaps: warning: the mailbox ann.lee@n.example is replaced by ann.oh@n.example, and its stored mail isn't moved
+
+Without that alias there's no warning, since they count as one leaver and one newcomer.
+
 The new sheet carries the old one's other rows over, as `retired` or `earlier`, so only the latest
 is needed. It's read as a directory's files are, and you may edit it. Only the columns `old address`,
 `new address` and `kind` matter. **To free an address, delete its rows.**
@@ -176,6 +185,8 @@ For every such run that's given an earlier sheet:
   address now, who may not be the same person.
 - If a row has no owner, neither of its addresses is given to anyone, or reaches anyone unless it's a
   forward's. The exception is one that's also the new address of a row with an owner.
+- If a `person` row's owner is now a person with a different new address, a warning is made for those
+  two mailboxes.
 - The rows that are made for the new sheet have every pair of old and new address from the earlier
   one, every person's and list's pair, and no others. Their kinds, their order, and writing them and
   reading them back are only tested, so keeping an address through a series of runs rests on tests too.
@@ -200,8 +211,9 @@ of each of these by itself, and only tested of them all together:
   which addresses get a warning that they reach nobody, and the words and order of those about skips.
   It also covers that a skipped address is in none of those tables.
 - So are runs that are given generated sheets, and series of five runs with turnover between them.
-  That covers which sheets are refused and the changes that are printed. Each is also run again on
-  its own sheet, and has to write the same tables and report no change.
+  That covers which sheets are refused, the changes that are printed, and the words and order of the
+  warnings about replaced mailboxes. Each is also run again on its own sheet, and has to write the
+  same tables and report no change and no replaced mailbox.
 - Reading CSV and JSON, turning the other settings into a policy, and spelling are part of that
   comparison, and have tests of their own. One tries two stray quotes at every pair of places in a file.
 - Every control character is tried in each part of a person's name, and in a company's. A person's

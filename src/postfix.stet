@@ -1,6 +1,8 @@
 // The mail server's tables, in Postfix's format.
 import ./address { Address }
+import ./address_rows { Row }
 import ./directory { Skip }
+import ./history
 import ./plan { Plan }
 import ./routing
 
@@ -165,15 +167,39 @@ fn skip_warning(plan: Plan, skip: Skip) -> Text {
   "{plan.book.describe(:entry(skip.main))} skips {skip.target}, which is in neither directory"
 }
 
-// Whether the last sheet gave the mailbox `before` to someone who now has another, `after`.
-spec fn is_replaced(plan: Plan, before: Address, after: Address) -> Bool {
-  before != after and any row in plan.previous {
+// Whether the rows gave the mailbox `before` to someone who now has another, `after`.
+spec fn is_replaced(plan: Plan, rows: [Row], before: Address, after: Address) -> Bool {
+  before != after and any row in rows {
     row.kind == :person
       and row.new_address == before
       and plan.book.directory.owners.get(row.old_address) is some(main)
       and plan.book.directory.entries.get(main)?.role is some(:person(_))
       and plan.new_address(main) == after
   }
+}
+
+// Each mailbox that's replaced, in order, with the one that replaces it.
+fn replaced_mailboxes(plan: Plan) -> List<(Address, Address)> {
+  claim result.all_distinct(pair => pair)
+  claim every before: Address {
+    every after: Address {
+      result.has((before, after)) == is_replaced(plan, plan.previous, before, after)
+    }
+  }
+
+  var pairs = Set<(Address, Address)>()
+  for at, row in plan.previous {
+    invariant every pair: (Address, Address) {
+      pairs.has(pair) == is_replaced(plan, plan.previous[..at], pair.0, pair.1)
+    }
+
+    main = history.owner(plan.book.directory, row) else continue
+    if row.kind != :person or plan.book.directory.entries[main].role is not :person(_) { continue }
+    mailbox = routing.mailbox(plan, main)
+    if mailbox != row.new_address { pairs.add((row.new_address, mailbox)) }
+  }
+
+  pairs.keys().sorted()
 }
 
 fn replacement_warning(before: Address, after: Address) -> Text {
@@ -187,7 +213,9 @@ pub fn warnings(plan: Plan) -> List<Text> {
   claim every skip in plan.skips { result.has(skip_warning(plan, skip)) }
   claim every before: Address {
     every after: Address {
-      if is_replaced(plan, before, after) { result.has(replacement_warning(before, after)) }
+      if is_replaced(plan, plan.previous, before, after) {
+        result.has(replacement_warning(before, after))
+      }
     }
   }
 
@@ -209,5 +237,5 @@ pub fn warnings(plan: Plan) -> List<Text> {
     if route.is_empty() { found.push(forward_advice(plan, word)) }
   }
 
-  found
+  found + replaced_mailboxes(plan).map(((before, after)) => replacement_warning(before, after))
 }

@@ -51,3 +51,10 @@ sed -i.bak '/^p[0-9]*3@a/d' a/staff.csv
 sed -i.bak '/,p[0-9]*3@a/d' a/lists.csv
 "$PROGRAM" a b --policy policy.json --out edited --previous third/addresses.csv > changes 2> warnings
 diff -r skipped edited
+
+# Everyone in the second company takes a new main address. Each gets one warning, in just that run.
+sed -i.bak 's/^p\([0-9]*\)@b,.*/r\1@b,Wei,,Li,,p\1@b/' b/staff.csv
+"$PROGRAM" a b --policy policy.json --out moved --previous edited/addresses.csv > changes 2> warnings
+[ "$(grep -c ' the mailbox wei\.wang.* is replaced by wei\.li' warnings)" -eq "$each_company" ]
+"$PROGRAM" a b --policy policy.json --out settled --previous moved/addresses.csv > changes 2> warnings
+[ "$(grep -c ' is replaced by ' warnings)" -eq 0 ]
