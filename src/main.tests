@@ -588,3 +588,20 @@ test "a replaced mailbox gets a warning, which the next run doesn't repeat" with
       == CommandResult { stderr: no_abuse }
   })
 }
+
+// The rest are about spelling.
+test "a company's name may have a no-break space" with scenarios {
+  with_example(() => {
+    write_policy("n.example")
+    write_file("policy.json", lines_of("policy.json")[0].replace("Birch", "Birch\u{a0}Labs"))
+    write_company("a", "ann@a.example,Ann,,Lee,,", "all@a.example,,ann@a.example")
+    write_company("b", "bng@b.example,Bo,,Ng,,", "all@b.example,,bng@b.example")
+    write_last_sheet([])
+    expect changes_printed(later) == [
+      "all@a.example: none -> all@n.example",
+      "all@b.example: none -> all-birchlabs@n.example",
+      "ann@a.example: none -> ann.lee@n.example",
+      "bng@b.example: none -> bo.ng@n.example",
+    ]
+  })
+}
