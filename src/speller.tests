@@ -64,3 +64,20 @@ test "a substitution applies in either case, wherever its letters stand in a nam
     }
   }
 }
+
+fn chars_where(wanted: fn(Char) -> Bool) -> List<Char> {
+  var chars = List<Char>()
+  for code in 0..0x10000 {
+    if Char.of(u32(code)) is some(char) and wanted(char) { chars.push(char) }
+  }
+
+  chars
+}
+
+test "any white space is spelled as a plain space is" {
+  substitution = each(("z", "x"), (" ", "-"), (" ", "x"), ("h l", "x"), ("\u{a0}", "x"))
+  plain = " Birch Labs  Inc "
+  for space in chars_where(char => char.is_space()) {
+    expect spell(plain.replace(" ", "{space}"), [substitution]) == spell(plain, [substitution])
+  }
+}
