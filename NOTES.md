@@ -75,6 +75,8 @@ None.
   company's name, which the sheets show. That means Unicode's category Cc, so the joiners and
   direction marks of Persian or Hebrew names don't count.
 - A name keeps . _ and - between its letters. Spaces and other punctuation are dropped.
+- Any white space in a company's name is spelled as a plain space would be, though the sheets keep it.
+  So a substitution that's written with any other white space matches nothing.
 - A pattern is skipped if the name lacks a part that it uses, or the address would be invalid or too
   long. If no pattern suits someone, nothing is written.
 - A list or a forward that reaches nobody is left out of the alias table, with a warning. One that

@@ -79,9 +79,10 @@ fn tidy(text: Str) -> Text {
   tidied
 }
 
-// A substitution's result is never substituted again, so their order doesn't matter.
+// A substitution's result is never substituted again, so their order doesn't matter. Any white
+// space in the name counts as a plain space.
 pub fn Speller.spell(self, name: Str) -> Text {
-  text = normalize(name)
+  text = normalize(unicode.split_where(name, char => char.is_space()).join(" "))
   var spelled = "", done = 0
   for (at, letter) in unicode.char_indices(text) {
     if at < done { continue }
