@@ -605,3 +605,37 @@ test "a company's name may have a no-break space" with scenarios {
     ]
   })
 }
+
+test "a substitution doesn't match a letter that has a further accent" with scenarios {
+  with_example(() => {
+    substitutions = `"\u1ecd": "or", "\u1ecd\u0300": "aw", "र": "r", "\u093e": "a", "म": "m"`
+    write_policy("n.example", "{full_names}, \"substitutions\": \{{substitutions}}")
+    staff = [
+      "ba@a.example,B\u{1ecd}\u{301}la,,Ade,,",
+      "bo@a.example,B\u{1ed9}la,,Oke,,",
+      "bu@a.example,Bo\u{323}la,,Uba,,",
+      "by@a.example,B\u{1ecd}\u{300}la,,Yar,,",
+    ]
+    write_company("a", staff.join("\n"))
+    write_company("b", "rk@b.example,राम,,Kumar,,")
+    write_last_sheet([])
+    expect changes_printed(later) == [
+      "ba@a.example: none -> bola.ade@n.example",
+      "bo@a.example: none -> bola.oke@n.example",
+      "bu@a.example: none -> borla.uba@n.example",
+      "by@a.example: none -> bawla.yar@n.example",
+      "rk@b.example: none -> ram.kumar@n.example",
+    ]
+  })
+}
+
+test "a letter that can't be spelled is shown with all its accents" with scenarios {
+  with_example(() => {
+    write_policy("n.example", full_names + `, "substitutions": {"ɔ": "o"}`)
+    letter = "ɔ\u{303}\u{301}"
+    write_company("a", "k@a.example,K{letter}fi,,Ade,,")
+    write_company("b")
+    write_last_sheet([])
+    expect_refusal("the policy needs a substitution for \"{letter}\", to spell \"K{letter}fi\"")
+  })
+}
