@@ -81,3 +81,56 @@ test "any white space is spelled as a plain space is" {
     expect spell(plain.replace(" ", "{space}"), [substitution]) == spell(plain, [substitution])
   }
 }
+
+fn is_match(key: Str, letter: Str) -> Bool {
+  spell("x{letter}y", [(key, "q")]).has('q') catch UnknownLetter(_) { false }
+}
+
+table Base   | text: Str {
+  o          | "o"
+  u          | "U"
+  open_o     | "ɔ"
+  cyrillic_i | "и"
+  alpha      | "α"
+}
+
+table Accent   | text: Str {
+  acute        | "\u{301}"
+  circumflex   | "\u{302}"
+  diaeresis    | "\u{308}"
+  dot_below    | "\u{323}"
+  macron_acute | "\u{1dc4}"
+}
+
+type Accents = List<Accent> where it.size <= 3
+
+test "a substitution matches a letter only with just the same accents" (
+  base: Base,
+  in_key: Accents,
+  in_name: Accents,
+) {
+  key = base.text + in_key.map(accent => accent.text).join("")
+  letter = base.text + in_name.map(accent => accent.text).join("")
+  for before in ["", "x"] {
+    expect is_match(before + key, letter) == (unicode.nfd(key) == unicode.nfd(letter))
+  }
+}
+
+test "any further accent stops a match, even one with a substitution of its own" {
+  // Unicode's blocks of combining diacritical marks and half marks.
+  accents = chars_where(char => {
+    Int(char) is 0x300..=0x36f | 0x1ab0..=0x1aff | 0x1dc0..=0x1dff | 0x20d0..=0x20ff
+      | 0xfe20..=0xfe2f
+  })
+
+  for accent in accents {
+    expect spell("ọ{accent}", [("ọ", "or"), ("{accent}", "")]) == "o"
+    expect spell("ọ{accent}", [("ọ", "or"), ("ọ{accent}", "aw")]) == "aw"
+  }
+}
+
+test "a script's own signs are spelled apart from their letters" {
+  expect spell("राम", [("र", "r"), ("\u{93e}", "a"), ("म", "m")]) == "ram"
+  expect spell("क्रु", [("क", "k"), ("\u{94d}", ""), ("र", "r"), ("\u{941}", "u")]) == "kru"
+  expect spell("\u{645}\u{64f}", [("\u{645}", "m"), ("\u{64f}", "u")]) == "mu"
+}
