@@ -28,6 +28,7 @@ None.
 18. The new address of a sheet's row that has an owner is never skipped.
 19. No address that a run skips is anyone's new address, or has a line in its tables.
 20. With `--previous`, nobody's mailbox is replaced without a warning that names both mailboxes.
+21. A substitution matches a letter only with just the same accents.
 
 ## Other rules
 - A merger widens only the lists that it names, and not a list or a forward that leads to one of them.
@@ -67,8 +68,12 @@ None.
   address, so to let someone keep such an address as their new one, list it as their alias.
 - A list can be in one merger. A merger's name can't be reserved, or be anyone else's old address.
 - A reserved word matches all that stands before the @, in any case.
-- The longest substitution wins, case is ignored, and a result isn't substituted again. A letter
-  only matches with the same accents, so ǚ isn't spelled as ü is, and ί needs its own substitution.
+- The longest substitution wins, case is ignored, and a result isn't substituted again. By rule 21,
+  ǚ isn't spelled as ü is, nor İ as i is, and ί needs its own substitution.
+- An accent is one of Unicode's combining diacritical marks or half marks. One outside U+0300 to U+036F
+  isn't dropped, and needs a substitution, with its letter or by itself. A script's own signs, such as
+  a vowel sign or a virama, are spelled as letters of their own, unless Unicode joins them to one.
+- A refusal shows the letter that can't be spelled with all its accents.
 - In a substitution, σ and ς are the same letter.
 - A list's name is spelled as a person's is, so r&d@old becomes rd@new.
 - A control character that isn't white space is refused in any part of a person's name, and in a

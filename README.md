@@ -218,6 +218,8 @@ of each of these by itself, and only tested of them all together:
   comparison, and have tests of their own. One tries two stray quotes at every pair of places in a file.
 - Every control character is tried in each part of a person's name, and in a company's. A person's
   name is also checked for them whenever one is made.
+- Every kind of white space is tried in a name, and every accent after a letter that has a substitution.
+  That a substitution needs just the same accents is also tried on generated letters.
 - What the warnings say, and that they're printed once the results are saved, is tested on examples.
 - Saving the folder is tested with simulated crashes, disk failures and a second run.
 

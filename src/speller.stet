@@ -7,15 +7,32 @@ const separators = ascii_set("._-")
 // The keys are in the form that `normalize` gives.
 pub type Speller { substitutions: Map<Text, Text>, longest_key: Size }
 
-pub data UnknownLetter { letter: Char }
+// `letter` has all its accents.
+pub data UnknownLetter { letter: Text }
 
 // Whether the text has only the characters that a new address may have.
 pub fn is_plain(text: Str) -> Bool {
   text.bytes.all(byte => byte is 'a'..='z' | '0'..='9' or separators.has(byte))
 }
 
-// Lowering alone would keep ς apart from σ, and folding alone would leave İ a capital.
-fn normalize(text: Str) -> Text { unicode.fold_simple(unicode.nfc(unicode.lower(text))) }
+// Unicode's combining diacritical marks, which are part of the letter before them. A script's own
+// signs, such as the vowel in राम, are spelled as letters in their own right.
+fn is_accent(char: Char) -> Bool {
+  Int(char) is 0x300..=0x36f | 0x1ab0..=0x1aff | 0x1dc0..=0x1dff | 0x20d0..=0x20ff | 0xfe20..=0xfe2f
+}
+
+fn leading_accents(text: Str) -> Str { unicode.split_prefix_where(text, is_accent).0 }
+
+// Lowering alone would keep ς apart from σ, and folding alone would leave İ a capital. Accents
+// aren't folded, since the iota subscript would become a letter.
+fn normalize(text: Str) -> Text {
+  var folded = ""
+  for char in unicode.nfc(unicode.lower(text)).chars {
+    folded.push_char(if is_accent(char) { char } else { unicode.fold_char(char) })
+  }
+
+  folded
+}
 
 pub fn Speller.new(written: Map<Text, Text>, edit problems: Problems) -> Speller {
   var speller = Speller { substitutions: Map(), longest_key: 0 }
@@ -36,24 +53,26 @@ pub fn Speller.new(written: Map<Text, Text>, edit problems: Problems) -> Speller
   speller
 }
 
-// The longest substitution that `text` starts with: the bytes that it covers, and its spelling.
+// The longest substitution that `text` starts with: the bytes that it covers, and its spelling. One
+// that covers a letter has to cover all its accents.
 fn Speller.substitution_at(self, text: Str) -> (Size, Text)? {
   for size in reverse 1..=@longest_key {
     key = text.slice(0, size) else continue
-    if @substitutions.get(key) is some(spelling) { return (size, spelling) }
+    spelling = @substitutions.get(key) else continue
+    if leading_accents(text[size..]) == "" or key.chars.all(is_accent) { return (size, spelling) }
   }
 
   none
 }
 
-// Accents, spaces and punctuation. Unicode counts the apostrophes ʻ and ʼ as letters.
+// The usual accents, spaces and punctuation. Unicode counts the apostrophes ʻ and ʼ as letters.
 fn is_silent(letter: Char) -> Bool {
   letter is ' '..='~' | '\u{300}'..='\u{36f}' | 'ʻ' | 'ʼ' | '´'
     or unicode.category(letter).label.starts_with("P")
 }
 
 // How a letter with no substitution is spelled. One such as ß or 李 is never guessed or dropped.
-fn default_spelling(letter: Char) -> Text {
+fn default_spelling(letter: Char) -> Text? {
   var spelling = ""
   for piece in unicode.nfd("{letter}").chars {
     if is_plain("{piece}") {
@@ -61,11 +80,26 @@ fn default_spelling(letter: Char) -> Text {
     } else if unicode.category(piece) is :dash_punctuation {
       spelling.push('-')
     } else if not is_silent(piece) {
-      fail UnknownLetter { letter }
+      return none
     }
   }
 
   spelling
+}
+
+// The letter that the character at `at` is part of, with all its accents.
+fn whole_letter(text: Str, at: Size) -> Text {
+  var letter = ""
+  for (start, char) in unicode.char_indices(text) {
+    if not is_accent(char) {
+      if start > at { break }
+      letter.clear()
+    }
+
+    letter.push_char(char)
+  }
+
+  letter
 }
 
 // Keeps a separator only if it's the first of a run that has letters or digits on both sides.
@@ -86,10 +120,13 @@ pub fn Speller.spell(self, name: Str) -> Text {
   var spelled = "", done = 0
   for (at, letter) in unicode.char_indices(text) {
     if at < done { continue }
-    (size, spelling) =
-      @substitution_at(text[at..]) else (letter.utf8_size(), default_spelling(letter))
-    spelled.add(spelling)
-    done = at + size
+    if @substitution_at(text[at..]) is some((size, spelling)) {
+      spelled.add(spelling)
+      done = at + size
+    } else {
+      spelled.add(default_spelling(letter)
+        else fail UnknownLetter { letter: whole_letter(text, at) })
+    }
   }
 
   tidy(spelled)

@@ -28,9 +28,9 @@ test "separators never repeat, begin or end a name" {
 }
 
 test "a letter with no known spelling is an error" {
-  expect spell("Weiß") fails UnknownLetter { letter: 'ß' }
-  expect spell("李") fails UnknownLetter { letter: '李' }
-  expect spell("M\u{fffd}ller") fails UnknownLetter { letter: '\u{fffd}' }
+  expect spell("Weiß") fails UnknownLetter { letter: "ß" }
+  expect spell("李") fails UnknownLetter { letter: "李" }
+  expect spell("M\u{fffd}ller") fails UnknownLetter { letter: "\u{fffd}" }
   expect spell("李", [("李", "li")]) == "li"
 }
 
@@ -133,4 +133,20 @@ test "a script's own signs are spelled apart from their letters" {
   expect spell("राम", [("र", "r"), ("\u{93e}", "a"), ("म", "m")]) == "ram"
   expect spell("क्रु", [("क", "k"), ("\u{94d}", ""), ("र", "r"), ("\u{941}", "u")]) == "kru"
   expect spell("\u{645}\u{64f}", [("\u{645}", "m"), ("\u{64f}", "u")]) == "mu"
+}
+
+test "an unknown letter has all its accents, even if it's just one of those that's unknown" {
+  letter = each("ɔ\u{301}", "ǿ\u{303}", "ọ\u{1dc4}\u{301}", "q\u{301}\u{1dc4}")
+  expect spell("x\u{301}{letter}x\u{301}", [("ɔ", "o"), ("ọ", "or")]) fails UnknownLetter {
+    letter: shown,
+  } and shown == letter
+}
+
+test "accents may have substitutions of their own" {
+  expect spell("q\u{1dc4}\u{1dc5}\u{301}", [("\u{1dc4}", "1"), ("\u{1dc5}", "2")]) == "q12"
+}
+
+test "the dot of İ is an accent" {
+  expect spell("İli", [("i", "y")]) == "ily"
+  expect spell("İli", [("İ", "y")]) == "yli"
 }
