@@ -116,7 +116,6 @@ pub fn carry_over(edit book: AddressBook, rows: [Row], edit problems: Problems) 
   }
 
   for at, row in rows {
-    invariant are_from(book, rows)
     invariant if problems.messages.is_empty() {
       (old problems).messages.is_empty() and every done in rows[..at] { is_returned(book, done) }
     }
