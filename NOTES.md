@@ -1,7 +1,9 @@
 # Notes
 
 ## Open questions
-None.
+- Should rule 20 cover a new address that's changed by hand in the sheet, or someone whose former
+  address isn't kept as their alias? For now neither gets a warning, since a run can't tell from the
+  sheet's rows that a mailbox was replaced. README.md gives both limits.
 
 ## Rules that must always hold
 1. Every old personal address still reaches the same person, and nobody else.

@@ -42,7 +42,8 @@ doesn't repeat them. **Move the stored mail yourself.**
 
     mailmaps: warning: the mailbox ann.lee@n.example is replaced by ann.oh@n.example, and its stored mail isn't moved
 
-Without that alias there's no warning, since they count as one leaver and one newcomer.
+Without that alias there's no warning, since they count as one leaver and one newcomer. Nor is there
+one if you change a `person` row's new address by hand, since the sheet is all that a run knows.
 
 The new sheet carries the old one's other rows over, as `retired` or `earlier`, so only the latest
 is needed. It's read as a directory's files are, and you may edit it. Only the columns `old address`,
@@ -119,7 +120,7 @@ See [example/policy.json](example/policy.json). The first three settings are req
 | `companies` | Each company's name and old domains. |
 | `person_patterns` | Tried in order. They may use `{given}`, `{middle}`, `{family}`, their initials `{g}`, `{m}` and `{f}`, `{company}`, and `{n}`, the lowest free number from 2 up. |
 | `list_patterns` | The same for lists, with `{list}` (its old name), `{company}` and `{n}`. The default is `{list}`, `{list}-{company}`, `{list}-{company}{n}`. |
-| `substitutions` | Spellings, such as `"ü": "ue"`. Other accents are dropped. A letter such as ß or 李 must have one. |
+| `substitutions` | Spellings, such as `"ü": "ue"`, for a letter with just those accents. Other common accents are dropped. A letter such as ß or 李 must have one. |
 | `reserved` | Words that no person, list or merger gets as an address. A forward may have one. |
 | `mergers` | Each combined list's new name, and its old lists. A merger of one list renames it. |
 
