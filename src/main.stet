@@ -9,8 +9,8 @@ import ./directory_files { Kind }
 import ./output
 import ./plan { Plan }
 import ./policy { Policy }
-import ./postfix
 import ./problems { Problems }
+import ./warnings
 
 const exit_refused = 1
 const exit_unreadable = 2
@@ -88,7 +88,7 @@ fn main() -> u8 {
     return exit_unwritten
   }
 
-  for warning in postfix.warnings(plan) { say("warning: {warning}") }
+  for warning in warnings.for_plan(plan) { say("warning: {warning}") }
   if options.previous is not none {
     for line in changes.since_last_run(plan) { Console.print(line) }
   }

@@ -7,6 +7,7 @@ import ./directory_files { parse }
 import ./model { Model, SheetRow }
 import ./policy { Policy }
 import ./problems { Problems }
+import ./warnings
 import ./worlds { Name, Slot, Use, World, every_slot, olds, sheet_header }
 
 fn file_text(plan: Plan, name: Str) -> Text {
@@ -154,7 +155,7 @@ fn expected_description(expected: Model, slot: Int) -> Text {
 }
 
 fn expected_warnings(expected: Model) -> List<Text> {
-  var warnings = expected.skips().map(((slot, leaver)) => {
+  var lines = expected.skips().map(((slot, leaver)) => {
     "{expected_description(expected, slot)} skips {olds[leaver]}, which is in neither directory"
   })
 
@@ -162,19 +163,19 @@ fn expected_warnings(expected: Model) -> List<Text> {
   harm = "reaches nobody, so its mail will be refused"
   for slot in (expected.lists() + expected.forwards()).sorted() {
     if not expected.new_readers(slot).is_empty() or required.has(olds[slot]) { continue }
-    warnings.push("{expected_description(expected, slot)} {harm}")
+    lines.push("{expected_description(expected, slot)} {harm}")
   }
 
   for address in required {
     if expected_aliases(expected).any(line => line.starts_with("{address}\t")) { continue }
-    warnings.push("{address} {harm}: add a forward from it to someone")
+    lines.push("{address} {harm}: add a forward from it to someone")
   }
 
   for (before, after) in expected.replaced_mailboxes() {
-    warnings.push("the mailbox {before} is replaced by {after}, and its stored mail isn't moved")
+    lines.push("the mailbox {before} is replaced by {after}, and its stored mail isn't moved")
   }
 
-  warnings
+  lines
 }
 
 test "there's one warning for each skip, and each address that reaches nobody" (
@@ -182,7 +183,7 @@ test "there's one warning for each skip, and each address that reaches nobody" (
   seed: Int,
 ) {
   if model.is_refused(world) { return }
-  expect postfix.warnings(world.plan(seed)) == expected_warnings(Model(world))
+  expect warnings.for_plan(world.plan(seed)) == expected_warnings(Model(world))
 }
 
 test "a leaver is refused without the option, and otherwise it changes nothing" (
@@ -197,7 +198,7 @@ test "a leaver is refused without the option, and otherwise it changes nothing" 
   plain = world.plan_with_option(seed, sheet_header, skips_unknown: false)
   skipping = world.plan_with_option(seed, sheet_header, skips_unknown: true)
   expect documents(skipping) == documents(plain)
-  expect postfix.warnings(skipping) == postfix.warnings(plain)
+  expect warnings.for_plan(skipping) == warnings.for_plan(plain)
 }
 
 test "a skipped address is nowhere in the four tables" (drawn: World, seed: Int) {
@@ -251,12 +252,12 @@ fn checked_run(world: World, seed: Int, sheet: Str) -> Plan? {
   expect sheet_rows(plan, "addresses.csv") == expected_addresses(expected)
   expect sheet_rows(plan, "list_reach.csv") == expected_reach(expected)
   expect changes.since_last_run(plan) == expected.changes()
-  expect postfix.warnings(plan) == expected_warnings(expected)
+  expect warnings.for_plan(plan) == expected_warnings(expected)
   expect_notices(plan, expected)
 
   rerun = world.plan(seed +% 1, file_text(plan, "addresses.csv"))
   expect changes.since_last_run(rerun).is_empty()
-  expect not postfix.warnings(rerun).any(warning => warning.starts_with("the mailbox "))
+  expect not warnings.for_plan(rerun).any(warning => warning.starts_with("the mailbox "))
   for name in ["virtual", "mailboxes", "sender_canonical", "domains"] {
     expect table_lines(rerun, name) == table_lines(plan, name)
   }
@@ -328,7 +329,7 @@ test "whoever's mail goes to another mailbox than in the last run gets a warning
     if second.use_of(second.owner(person) else continue) is not :person(_, _) { continue }
     (was, now) = (route_text(before, olds[person]), route_text(after, olds[person]))
     warning = "the mailbox {was} is replaced by {now}, and its stored mail isn't moved"
-    expect postfix.warnings(after).has(warning) == (was != now)
+    expect warnings.for_plan(after).has(warning) == (was != now)
   }
 }
 

@@ -1,14 +1,14 @@
 import ./address_rows { Row }
 import ./directory { Entry }
 import ./plan { Plan }
-import ./postfix
 import ./problems { Problems }
 import ./routing
 import ./samples { addresses, at, forward, list, person, policy_with, sheet }
 import ./sheets
+import ./warnings
 
 fn skip_warnings(plan: Plan) -> List<Text> {
-  postfix.warnings(plan).filter(warning => warning.contains(" skips "))
+  warnings.for_plan(plan).filter(warning => warning.contains(" skips "))
 }
 
 fn refusals(entries: [Entry], policy: Policy, rows: [Row], skips_unknown: Bool) -> List<Text> {
