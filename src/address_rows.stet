@@ -2,7 +2,7 @@
 import csv
 import unicode
 import ./address { Address, Domain }
-import ./directory_files { BadCell }
+import ./csv_table { BadCell }
 
 // Only an `earlier` row's new address can't be kept, so an old address may have many of those.
 pub type RowKind = person | list | retired | earlier
@@ -25,7 +25,7 @@ Cells is csv.Csv { old_address as "old address", new_address as "new address" }
 
 // The sheet has a ' before an address that a spreadsheet would run as a formula.
 fn read_address(cell: Str) -> Address {
-  directory_files.read_address(csv.unescape_formula(unicode.trim(cell)))
+  csv_table.read_address(csv.unescape_formula(unicode.trim(cell)))
 }
 
 fn Cells.row(self) -> Row {
@@ -40,7 +40,7 @@ fn Cells.row(self) -> Row {
 // `domain` is the policy's. If the policy was refused it's none, and the rest is still checked.
 pub fn parse(text: Str, domain: Domain?) -> List<Row> {
   var lines = Map<Address, Int>()
-  directory_files.read_table<Cells, Row>(text, (cells, line) => {
+  csv_table.read_table<Cells, Row>(text, (cells, line) => {
     row = cells.row()
     if domain is some(wanted) and row.new_address.domain() != wanted {
       fail BadCell { reason: "the new address {row.new_address} isn't in {wanted}" }

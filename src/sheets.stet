@@ -4,7 +4,7 @@ import unicode
 import ./address { Address }
 import ./address_book { holder_of }
 import ./address_rows { Row }
-import ./directory_files
+import ./csv_table
 import ./history
 import ./plan { Plan }
 import ./reach
@@ -27,7 +27,7 @@ fn company_of(plan: Plan, address: Address) -> Text {
 
 // A later run would take some cells for a sign of stray quotes, and refuse the whole sheet.
 fn safe_to_read_back(cell: Text) -> Text {
-  if directory_files.may_hide_rows([cell], ',') { unicode.words(cell).join(" ") } else { cell }
+  if csv_table.may_hide_rows([cell], ',') { unicode.words(cell).join(" ") } else { cell }
 }
 
 spec fn has_pair(rows: [Row], old_address: Address, new_address: Address) -> Bool {
