@@ -27,6 +27,7 @@ pub type AddressBook {
   pub readonly new_holders: Map<Address, Holder> = Map(),
 
   // What earlier runs gave out: the addresses that still reach their owners, and those that don't.
+  // `history.carry_over` fills both. Before that, `history.announced_addresses` stands in.
   pub readonly announced: Map<Address, Holder> = Map(),
   pub readonly retired: Set<Address> = Set(),
 }

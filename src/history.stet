@@ -24,6 +24,11 @@ pub spec fn is_announced(directory: Directory, rows: [Row], address: Address) ->
   }
 }
 
+// The addresses that earlier runs gave to anyone who's still here. Skipping and checking the
+// targets need these before there's an address book, since that's made from the directory that
+// skipping leaves. `carry_over` later puts the same addresses in `AddressBook.announced`, each with
+// its one holder. This set names no holder, since rows that haven't been checked may give an
+// address two.
 pub fn announced_addresses(directory: Directory, rows: [Row]) -> Set<Address> {
   claim every address: Address {
     result.has(address) == is_announced(directory, rows, address)

@@ -61,13 +61,8 @@ spec fn are_known_or_outside(targets: [Address], directory: Directory, policy: P
   every target in targets { directory.owners.has(target) or is_outside(policy, target) }
 }
 
-// An unknown target in one of the companies' domains is refused, unless it's been skipped. Its
-// address could be given out, and whoever got it would join a list that nobody had put them on.
-fn check_domains(directory: Directory, policy: Policy, previous: [Row], edit problems: Problems) {
-  claim if problems.messages.is_empty() {
-    every _, entry in directory.entries { are_known_or_outside(entry.targets(), directory, policy) }
-  }
-
+// Every old address has to be in a company's domain, though a forward's may be in the new one.
+fn check_domains(directory: Directory, policy: Policy, edit problems: Problems) {
   for address, main in directory.owners {
     if address.domain() == policy.domain and directory.entries[main].role is :forward(_) {
       continue
@@ -77,8 +72,27 @@ fn check_domains(directory: Directory, policy: Policy, previous: [Row], edit pro
       problems.add("{address} is in a domain that the policy's companies don't have")
     }
   }
+}
 
-  announced = history.announced_addresses(directory, previous)
+fn unknown_target_message(entry: Entry, target: Address, announced: Set<Address>) -> Text {
+  message = "{entry.description()} goes to {target}, which is in neither directory"
+  if not announced.has(target) { return message }
+  "{message}: an earlier run gave it out, and members go by their old addresses"
+}
+
+// Refuses a member or a target that's in a company's domain or the new one, but in neither
+// directory. Its address could be given out, and whoever got it would join a list that nobody had
+// put them on. Those that are skipped have already been dropped from `directory`.
+fn check_targets(
+  directory: Directory,
+  policy: Policy,
+  announced: Set<Address>,
+  edit problems: Problems,
+) {
+  claim if problems.messages.is_empty() {
+    every _, entry in directory.entries { are_known_or_outside(entry.targets(), directory, policy) }
+  }
+
   for _, entry in directory.entries {
     invariant if problems.messages.is_empty() {
       every main, done in directory.entries {
@@ -94,12 +108,7 @@ fn check_domains(directory: Directory, policy: Policy, previous: [Row], edit pro
 
       if directory.owners.has(target) { continue }
       if policy.companies.has(target.domain()) or target.domain() == policy.domain {
-        var message = "{entry.description()} goes to {target}, which is in neither directory"
-        if announced.has(target) {
-          message.add(": an earlier run gave it out, and members go by their old addresses")
-        }
-
-        problems.add(message)
+        problems.add(unknown_target_message(entry, target, announced))
       }
     }
   }
@@ -182,11 +191,12 @@ pub fn Plan.new(
   var directory = Directory(entries)
   spec whole = directory
   rows = address_rows.in_order(previous)
+  announced = history.announced_addresses(directory, rows)
   proof leavers_are_called_for(entries, whole, policy, previous, rows)
-  skips = if skips_unknown { skipping.find(directory, policy, rows) } else { [] }
+  skips = if skips_unknown { skipping.find(directory, policy, announced) } else { [] }
   if not skips.is_empty() { directory.drop_targets(skips) }
   proof only_skips_are_dropped(entries, whole, directory, skips)
-  Plan.for_directory(directory, policy, rows, skips)
+  Plan.for_directory(directory, policy, rows, announced, skips)
 }
 
 fn plan_unless_refused(
@@ -228,7 +238,7 @@ pub proof fn skipping_nobody_changes_nothing(entries: [Entry], policy: Policy, p
   if (some(Directory(entries)) catch _ { none }) is some(whole) {
     spec rows = address_rows.in_order(previous)
     leavers_are_called_for(entries, whole, policy, previous, rows)
-    prove skipping.find(whole, policy, rows).first() is none
+    prove skipping.find(whole, policy, history.announced_addresses(whole, rows)).first() is none
   }
 }
 
@@ -236,6 +246,7 @@ fn Plan.for_directory(
   take directory: Directory,
   take policy: Policy,
   take previous: List<Row>,
+  announced: Set<Address>,
   take skips: List<Skip>,
 ) -> Plan {
   proved require every skip in skips {
@@ -252,7 +263,8 @@ fn Plan.for_directory(
   }
 
   var problems = Problems {}
-  check_domains(directory, policy, previous, edit problems)
+  check_domains(directory, policy, edit problems)
+  check_targets(directory, policy, announced, edit problems)
   var book = AddressBook(directory, policy, edit problems, skips)
   collisions = naming.give_out_addresses(edit book, edit problems, previous)
   problems.fail_if_any()

@@ -20,7 +20,7 @@ proof fn leavers_are_called_for(
 ) {
   require has_just(whole, entries), is_permutation(sorted, previous)
   claim every skip: Skip {
-    skipping.is_called_for(skip, whole, policy, sorted)
+    skipping.is_called_for(skip, whole, policy, history.announced_addresses(whole, sorted))
       == names_leaver(entries, policy, previous, skip)
   }
 
