@@ -18,8 +18,13 @@ pub fn is_plain(text: Str) -> Bool {
 // Unicode's combining diacritical marks, which are part of the letter before them. A script's own
 // signs, such as the vowel in राम, are spelled as letters in their own right.
 fn is_accent(char: Char) -> Bool {
-  Int(char) is 0x300..=0x36f | 0x1ab0..=0x1aff | 0x1dc0..=0x1dff | 0x20d0..=0x20ff | 0xfe20..=0xfe2f
+  is_common_accent(char)
+    or Int(char) is 0x1ab0..=0x1aff | 0x1dc0..=0x1dff | 0x20d0..=0x20ff | 0xfe20..=0xfe2f
 }
+
+// Only these accents are dropped for want of a substitution. A rarer one is still part of its
+// letter, but the policy has to say how it's spelled, as it does for ß.
+fn is_common_accent(char: Char) -> Bool { Int(char) is 0x300..=0x36f }
 
 fn leading_accents(text: Str) -> Str { unicode.split_prefix_where(text, is_accent).0 }
 
@@ -53,21 +58,28 @@ pub fn Speller.new(written: Map<Text, Text>, edit problems: Problems) -> Speller
   speller
 }
 
-// The longest substitution that `text` starts with: the bytes that it covers, and its spelling. One
-// that covers a letter has to cover all its accents.
+// Whether matching `key` would part a letter from an accent that `rest` starts with. A key that's
+// only accents covers no letter, so a letter's accents may be substituted one at a time.
+fn splits_letter(key: Str, rest: Str) -> Bool {
+  leading_accents(rest) != "" and not key.chars.all(is_accent)
+}
+
+// The longest substitution that `text` starts with: the bytes that it covers, and its spelling.
 fn Speller.substitution_at(self, text: Str) -> (Size, Text)? {
   for size in reverse 1..=@longest_key {
     key = text.slice(0, size) else continue
     spelling = @substitutions.get(key) else continue
-    if leading_accents(text[size..]) == "" or key.chars.all(is_accent) { return (size, spelling) }
+    if not splits_letter(key, text[size..]) { return (size, spelling) }
   }
 
   none
 }
 
-// The usual accents, spaces and punctuation. Unicode counts the apostrophes ʻ and ʼ as letters.
+// What's dropped from a name: common accents, spaces and punctuation. Unicode counts the
+// apostrophes ʻ and ʼ as letters.
 fn is_silent(letter: Char) -> Bool {
-  letter is ' '..='~' | '\u{300}'..='\u{36f}' | 'ʻ' | 'ʼ' | '´'
+  is_common_accent(letter)
+    or letter is ' '..='~' | 'ʻ' | 'ʼ' | '´'
     or unicode.category(letter).label.starts_with("P")
 }
 
@@ -113,10 +125,15 @@ fn tidy(text: Str) -> Text {
   tidied
 }
 
-// A substitution's result is never substituted again, so their order doesn't matter. Any white
-// space in the name counts as a plain space.
+// This isn't part of `normalize`, which the substitutions' keys go through too. A substitution for
+// a no-break space would then change every plain space in people's names.
+fn with_plain_spaces(name: Str) -> Text {
+  unicode.split_where(name, char => char.is_space()).join(" ")
+}
+
+// A substitution's result is never substituted again, so their order doesn't matter.
 pub fn Speller.spell(self, name: Str) -> Text {
-  text = normalize(unicode.split_where(name, char => char.is_space()).join(" "))
+  text = normalize(with_plain_spaces(name))
   var spelled = "", done = 0
   for (at, letter) in unicode.char_indices(text) {
     if at < done { continue }
