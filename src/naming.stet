@@ -21,8 +21,13 @@ spec fn may_apply(holder: Holder, book: AddressBook) -> Bool {
 }
 
 // How far a series such as ann.lee2, ann.lee3 has been used, so that it's only searched once.
-// `kept` has the first number that was passed over for making an address of each holder's.
-data Series { next: Int = first_number, kept: Map<Holder, Int> = Map() }
+data Series {
+  next: Int = first_number,
+
+  // For each holder, the lowest number that others passed over because its address is that
+  // holder's.
+  passed_over: Map<Holder, Int> = Map(),
+}
 
 // Earlier start dates come first, and unknown ones last. The old address breaks a tie.
 fn people_by_seniority(book: AddressBook) -> List<Entry> {
@@ -83,7 +88,7 @@ fn Series.give_lowest(edit self, edit book: AddressBook, holder: Holder, before:
   proved require may_apply(holder, book)
   claim keeps_addresses(book, old book)
 
-  if @kept.get(holder) is some(number)
+  if @passed_over.get(holder) is some(number)
       and book.policy.domain.address("{before}{number}{after}") is some(own)
       and book.give(holder, own) is none {
     return
@@ -95,7 +100,7 @@ fn Series.give_lowest(edit self, edit book: AddressBook, holder: Holder, before:
     @next += 1
     obstacle = book.give(holder, address) else return
     if obstacle is :old_address_of(owner) | :announced_for(owner) {
-      _ = @kept.get_or_insert(owner, number)
+      _ = @passed_over.get_or_insert(owner, number)
     }
   }
 }

@@ -191,12 +191,12 @@ test "a leaver is refused without the option, and otherwise it changes nothing" 
   seed: Int,
 ) {
   if model.is_refused(world) or not Model(world).skips().is_empty() {
-    expect world.plan_with_option(seed, sheet_header, skips_unknown: false) fails Problems { .. }
+    expect world.plan_with_option(seed, sheet_header, skip_unknown: false) fails Problems { .. }
     return
   }
 
-  plain = world.plan_with_option(seed, sheet_header, skips_unknown: false)
-  skipping = world.plan_with_option(seed, sheet_header, skips_unknown: true)
+  plain = world.plan_with_option(seed, sheet_header, skip_unknown: false)
+  skipping = world.plan_with_option(seed, sheet_header, skip_unknown: true)
   expect documents(skipping) == documents(plain)
   expect warnings.for_plan(skipping) == warnings.for_plan(plain)
 }

@@ -9,7 +9,7 @@ pub type NamePart = given | middle | family | list | company
 
 type Piece = literal(Text) | whole(NamePart) | initial(NamePart) | number
 
-pub type Pattern { pub readonly source: Text, pieces: List<Piece> }
+pub type Pattern { pieces: List<Piece> }
 
 // A pattern with a name filled in. The number of a numbered one goes between its two texts.
 pub type Choice = exact(Text) | numbered(before: Text, after: Text)
@@ -58,7 +58,7 @@ pub fn Pattern.read(source: Str, subject: Subject) -> Pattern {
     fail BadPattern { reason: "can't make a valid address" }
   }
 
-  Pattern { source, pieces }
+  Pattern { pieces }
 }
 
 pub fn Pattern.needs(self, wanted: NamePart) -> Bool {

@@ -150,7 +150,7 @@ pub fn Plan.new(
   entries: [Entry],
   take policy: Policy,
   previous: [Row] = [],
-  skips_unknown: Bool = false,
+  skip_unknown: Bool = false,
 ) -> Plan {
   claim if succeeds { identical(result.book.policy, old policy) }
 
@@ -160,8 +160,7 @@ pub fn Plan.new(
   claim if succeeds { result.skips.all_distinct(skip => skip) }
   claim if succeeds {
     every skip: Skip {
-      result.skips.has(skip)
-        == (skips_unknown and names_leaver(entries, old policy, previous, skip))
+      result.skips.has(skip) == (skip_unknown and names_leaver(entries, old policy, previous, skip))
     }
   }
 
@@ -193,7 +192,7 @@ pub fn Plan.new(
   rows = address_rows.in_order(previous)
   announced = history.announced_addresses(directory, rows)
   proof leavers_are_called_for(entries, whole, policy, previous, rows)
-  skips = if skips_unknown { skipping.find(directory, policy, announced) } else { [] }
+  skips = if skip_unknown { skipping.find(directory, policy, announced) } else { [] }
   if not skips.is_empty() { directory.drop_targets(skips) }
   proof only_skips_are_dropped(entries, whole, directory, skips)
   Plan.for_directory(directory, policy, rows, announced, skips)
@@ -203,9 +202,9 @@ fn plan_unless_refused(
   entries: [Entry],
   policy: Policy,
   previous: [Row],
-  skips_unknown: Bool,
+  skip_unknown: Bool,
 ) -> Plan? {
-  some(Plan(entries, policy, previous, skips_unknown)) catch Problems(_) { none }
+  some(Plan(entries, policy, previous, skip_unknown)) catch Problems(_) { none }
 }
 
 // The same entries and rows in another order are refused too, or give the very same plan.
@@ -215,11 +214,11 @@ pub proof fn input_order_decides_nothing(
   policy: Policy,
   first_rows: [Row],
   second_rows: [Row],
-  skips_unknown: Bool,
+  skip_unknown: Bool,
 ) {
   require directory.are_reordered(first, second), is_permutation(first_rows, second_rows)
-  claim if plan_unless_refused(first, policy, first_rows, skips_unknown) returns one
-      and plan_unless_refused(second, policy, second_rows, skips_unknown) returns other {
+  claim if plan_unless_refused(first, policy, first_rows, skip_unknown) returns one
+      and plan_unless_refused(second, policy, second_rows, skip_unknown) returns other {
     identical(one, other)
   }
 

@@ -7,7 +7,7 @@ test "reserved words and mergers become addresses in the new domain" {
   expect policy.companies.get("a") == "Ash"
   expect policy.reserved.keys() == addresses("root@new")
   expect policy.mergers.get(at("sales@new")) == addresses("s@a s@b")
-  expect policy.list_patterns[0].source == `{list}`
+  expect policy.list_patterns[0] == Pattern.read(`{list}`, :list)
 }
 
 test "a company keeps all of its domains" {

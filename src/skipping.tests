@@ -11,8 +11,8 @@ fn skip_warnings(plan: Plan) -> List<Text> {
   warnings.for_plan(plan).filter(warning => warning.contains(" skips "))
 }
 
-fn refusals(entries: [Entry], policy: Policy, rows: [Row], skips_unknown: Bool) -> List<Text> {
-  _ = Plan(entries, policy, rows, skips_unknown) catch problems { return problems.messages }
+fn refusals(entries: [Entry], policy: Policy, rows: [Row], skip_unknown: Bool) -> List<Text> {
+  _ = Plan(entries, policy, rows, skip_unknown) catch problems { return problems.messages }
   []
 }
 
@@ -24,7 +24,7 @@ test "each list or forward that itself names an unknown address gets one warning
     list("board@a", "cy@b"),
     person("ann@a lee@a", "Ann Lee"),
   ]
-  plan = Plan(entries, policy_with(`{given}`), skips_unknown: true)
+  plan = Plan(entries, policy_with(`{given}`), skip_unknown: true)
   expect skip_warnings(plan) == [
     "the list board@a skips cy@b, which is in neither directory",
     "the forward desk@b skips bo@a, which is in neither directory",
@@ -37,7 +37,7 @@ test "each list or forward that itself names an unknown address gets one warning
 test "merged lists each get their own warning" {
   entries = [list("sales@a", "bo@a"), list("sales@b", "bo@a x@out"), list("shop@b", "y@out")]
   policy = policy_with("x", more: `"mergers": {"all": ["sales@a", "sales@b", "shop@b"]}`)
-  plan = Plan(entries, policy, skips_unknown: true)
+  plan = Plan(entries, policy, skip_unknown: true)
   expect skip_warnings(plan) == [
     "the list sales@a skips bo@a, which is in neither directory",
     "the list sales@b skips bo@a, which is in neither directory",
@@ -47,7 +47,7 @@ test "merged lists each get their own warning" {
 
 test "a leaver's namesake gets neither the skipped address nor the list's mail" {
   entries = [person("ng@b", "Bo Ng"), list("board@a", "bo@a bo2@a x@out")]
-  plan = Plan(entries, policy_with(`{given} {given}{n}`, "a"), skips_unknown: true)
+  plan = Plan(entries, policy_with(`{given} {given}{n}`, "a"), skip_unknown: true)
   expect plan.new_address(at("ng@b")) == at("bo3@a")
   expect routing.route(plan, at("board@a")) == addresses("x@out")
 }
@@ -65,7 +65,7 @@ test "an owned row's new address is refused as a member, whatever its kind, owne
 
 test "an unknown member in a new domain that no company has is still refused" {
   entries = [list("team@b", "gone@a ann@new")]
-  expect Plan(entries, policy_with("x"), skips_unknown: true) fails Problems {
+  expect Plan(entries, policy_with("x"), skip_unknown: true) fails Problems {
     messages: ["the list team@b goes to ann@new, which is in neither directory"],
   }
 }
@@ -73,8 +73,8 @@ test "an unknown member in a new domain that no company has is still refused" {
 test "a skipped address is free once nothing names it, unless it's retired" {
   (newcomer, policy) = (person("ng@b", "Bo Ng"), policy_with(`{given} {given}{n}`, "a"))
   (rows, given) = each((sheet([]), "bo@a"), (sheet(["bo@a bo@a person"]), "bo2@a"))
-  first = Plan([list("board@a", "bo@a")], policy, rows, skips_unknown: true)
+  first = Plan([list("board@a", "bo@a")], policy, rows, skip_unknown: true)
   previous = address_rows.parse(sheets.new_addresses(first), policy.domain)
-  second = Plan([newcomer, list("board@a", "")], policy, previous, skips_unknown: true)
+  second = Plan([newcomer, list("board@a", "")], policy, previous, skip_unknown: true)
   expect second.new_address(at("ng@b")) == at(given)
 }

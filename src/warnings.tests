@@ -91,7 +91,7 @@ test "the kinds come in their order, with empty and long lists together by addre
     list("idle@a", ""),
     forward("abuse@new", ""),
   ]
-  plan = Plan(entries, policy_with(`{given}`), sheet(["al@a al@new person"]), skips_unknown: true)
+  plan = Plan(entries, policy_with(`{given}`), sheet(["al@a al@new person"]), skip_unknown: true)
   expect for_plan(plan) == [
     "the list team@a skips gone@a, which is in neither directory",
     "the list idle@a reaches nobody, so its mail will be refused",

@@ -142,10 +142,10 @@ fn World.policy_text(self, edit rng: Rng) -> Text {
 // Has the program read the world from CSV and JSON. The seed decides every order in those files
 // that mustn't matter. `sheet` is the text of an earlier run's addresses.csv.
 pub fn World.plan(self, seed: Int, sheet: Str = sheet_header) -> Plan {
-  @plan_with_option(seed, sheet, skips_unknown: @leavers_linger)
+  @plan_with_option(seed, sheet, skip_unknown: @leavers_linger)
 }
 
-pub fn World.plan_with_option(self, seed: Int, sheet: Str, skips_unknown: Bool) -> Plan {
+pub fn World.plan_with_option(self, seed: Int, sheet: Str, skip_unknown: Bool) -> Plan {
   var rng = random.new(seed), staff = List<Text>(), lists = List<Text>(), forwards = List<Text>()
   for slot in every_slot() {
     aliases = @old_addresses(slot).filter(address => address != olds[slot])
@@ -175,5 +175,5 @@ pub fn World.plan_with_option(self, seed: Int, sheet: Str, skips_unknown: Bool) 
   policy = Policy.read(@policy_text(edit rng))
   lines = sheet.lines().map(line => copy line)
   previous = address_rows.parse(csv_text(lines[0], lines[1..], edit rng), policy.domain)
-  Plan(entries, policy, previous, skips_unknown)
+  Plan(entries, policy, previous, skip_unknown)
 }
