@@ -5,8 +5,8 @@ import json
 import ./changes
 import ./directory_files { parse }
 import ./model { Model, SheetRow }
-import ./policy { Policy }
 import ./problems { Problems }
+import ./samples { policy_with, sheet_rows }
 import ./warnings
 import ./worlds { Name, Slot, Use, World, every_slot, olds, sheet_header }
 
@@ -24,10 +24,6 @@ fn route_text(plan: Plan, address: Str) -> Text {
   lines = table_lines(plan, "virtual")
   line = lines.first_where(line => line.starts_with("{address}\t")) else panic("it's routed")
   line.trim_prefix("{address}\t")
-}
-
-fn sheet_rows(plan: Plan, name: Str) -> List<Text> {
-  csv.rows(file_text(plan, name), ',')[1..].map(row => row.join("|"))
 }
 
 fn expected_aliases(expected: Model) -> List<Text> {
@@ -213,8 +209,8 @@ test "a skipped address is nowhere in the four tables" (drawn: World, seed: Int)
 test "both sheets match the model" (world: World, seed: Int) {
   if model.is_refused(world) { return }
   (plan, expected) = (world.plan(seed), Model(world))
-  expect sheet_rows(plan, "addresses.csv") == expected_addresses(expected)
-  expect sheet_rows(plan, "list_reach.csv") == expected_reach(expected)
+  expect sheet_rows(file_text(plan, "addresses.csv")) == expected_addresses(expected)
+  expect sheet_rows(file_text(plan, "list_reach.csv")) == expected_reach(expected)
 }
 
 fn expect_notices(plan: Plan, expected: Model) {
@@ -249,8 +245,8 @@ fn checked_run(world: World, seed: Int, sheet: Str) -> Plan? {
   expect table_lines(plan, "virtual") == expected_aliases(expected)
   expect table_lines(plan, "mailboxes") == expected_mailboxes(expected)
   expect table_lines(plan, "sender_canonical") == expected_senders(expected)
-  expect sheet_rows(plan, "addresses.csv") == expected_addresses(expected)
-  expect sheet_rows(plan, "list_reach.csv") == expected_reach(expected)
+  expect sheet_rows(file_text(plan, "addresses.csv")) == expected_addresses(expected)
+  expect sheet_rows(file_text(plan, "list_reach.csv")) == expected_reach(expected)
   expect changes.since_last_run(plan) == expected.changes()
   expect warnings.for_plan(plan) == expected_warnings(expected)
   expect_notices(plan, expected)
@@ -340,13 +336,8 @@ fn plan_with_name(place: Str, name: Str, pattern: Str) -> Plan {
   var staff = csv.Writer.for_programs(',')
   staff.write_row(["address", "given", "middle", "family", "started", "aliases"])
   staff.write_row(["p@a", names[0], names[1], names[2], "", ""])
-  settings: List<Text> = [
-    `"domain": "new"`,
-    "\"companies\": \{{json.quote(names[3])}: [\"a\"]}",
-    "\"substitutions\": \{{json.quote(name)}: \"y\"}",  // So that it can always be spelled.
-    "\"person_patterns\": [\"{pattern}\"]",
-  ]
-  Plan(parse(:staff, staff.take_text()), Policy.read("\{{settings.join(",")}}"))
+  spelling = "\"substitutions\": \{{json.quote(name)}: \"y\"}"  // So that it can always be spelled.
+  Plan(parse(:staff, staff.take_text()), policy_with(pattern, more: spelling, company: names[3]))
 }
 
 test "any name is refused just if it has a control character that isn't white space" {
@@ -359,7 +350,8 @@ test "any name is refused just if it has a control character that isn't white sp
       expect plan_with_name(place, name, pattern) fails Problems { .. }
     } else {
       shown = if char.is_space() and place != "company" { "A B" } else { name }
-      expect sheet_rows(plan_with_name(place, name, pattern), "addresses.csv")[0].contains(shown)
+      plan = plan_with_name(place, name, pattern)
+      expect sheet_rows(file_text(plan, "addresses.csv"))[0].contains(shown)
     }
   }
 }

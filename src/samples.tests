@@ -1,4 +1,5 @@
 // Short ways to write the inputs of tests.
+import csv
 import json
 import time
 import ./address { Address }
@@ -37,10 +38,15 @@ pub fn forward(own: Str, targets: Str) -> Entry {
   Entry { address: at(own), role: :forward(addresses(targets)) }
 }
 
-// A policy for the companies Ash, at the domain a, and Birch, at b. `more` is further JSON members.
-pub fn policy_with(patterns: Str, domain: Str = "new", more: Str = "") -> Policy {
+// A policy for `company`, at the domain a, and Birch, at b. `more` is further JSON members.
+pub fn policy_with(
+  patterns: Str,
+  domain: Str = "new",
+  more: Str = "",
+  company: Str = "Ash",
+) -> Policy {
   var members: List<Text> = [
-    `"companies": {"Ash": ["a"], "Birch": ["b"]}`,
+    `"companies": {` + json.quote(company) + `: ["a"], "Birch": ["b"]}`,
     "\"domain\": {json.quote(domain)}",
     "\"person_patterns\": [{patterns.words().map(word => json.quote(word)).join(",")}]",
   ]
@@ -59,3 +65,6 @@ pub fn sheet(lines: [Str]) -> List<Row> {
     }
   })
 }
+
+// Each row below a written sheet's headings, with bars between its cells.
+pub fn sheet_rows(text: Str) -> List<Text> { csv.rows(text, ',')[1..].map(row => row.join("|")) }

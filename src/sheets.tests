@@ -1,6 +1,4 @@
-import json
-import ./policy { Policy }
-import ./samples { list, person, policy_with, sheet }
+import ./samples { list, person, policy_with, sheet, sheet_rows }
 
 fn sample_plan() -> Plan {
   entries = [
@@ -16,10 +14,8 @@ fn sample_plan() -> Plan {
   )
 }
 
-fn rows(sheet: Str) -> List<Text> { csv.rows(sheet, ',')[1..].map(row => row.join("|")) }
-
 test "the sheet of addresses explains a collision, and no name can run as a formula" {
-  expect rows(new_addresses(sample_plan())) == [
+  expect sheet_rows(new_addresses(sample_plan())) == [
     "ak@b|ann@new|person|'=Ann Kay|Birch|",
     "al@a|ann2@new|person|Ann Lee|Ash|ann@new went to another person or list",
     "idle@b|idle@new|list||Birch|",
@@ -29,7 +25,7 @@ test "the sheet of addresses explains a collision, and no name can run as a form
 }
 
 test "the sheet of lists shows whom each one gains" {
-  expect rows(list_reach(sample_plan())) == [
+  expect sheet_rows(list_reach(sample_plan())) == [
     "idle@b|idle@new||||reaches nobody",
     "sales@a|sales@new|ann@new|'=Ann Kay|Birch|added by merger",
     "sales@a|sales@new|ann2@new|Ann Lee|Ash|as before",
@@ -42,7 +38,7 @@ test "the sheet of lists shows whom each one gains" {
 
 test "a collision over a number is explained too" {
   plan = Plan([person("ak@a", "Ann Kay"), person("al@a", "Ann Lee")], policy_with(`{given}{n}`))
-  expect rows(new_addresses(plan)) == [
+  expect sheet_rows(new_addresses(plan)) == [
     "ak@a|ann2@new|person|Ann Kay|Ash|",
     "al@a|ann3@new|person|Ann Lee|Ash|ann2@new went to another person or list",
   ]
@@ -61,9 +57,7 @@ test "an address is read back as it was, whatever signs it starts with" {
 
 test "no company's name keeps the sheet from being read back" {
   name = "Ash, Elm{each("\n", "\r", "\r\n")}@ Leith"
-  policy = Policy.read(
-    "\{\"domain\": \"new\", \"companies\": \{{json.quote(name)}: [\"a\"]}, \"person_patterns\": [\"x\"]}"
-  )
+  policy = policy_with("x", company: name)
   expect read_back(Plan([person("al@a", "Ann, @Lee")], policy)) == sheet(["al@a x@new person"])
 }
 
@@ -80,7 +74,7 @@ test "after today's rows, the sheet has each other pair from the last one, once 
   ])
   entries = [person("al@a annie@a", "Ann Lee")]
   plan = Plan(entries, policy_with(`{given}`), each(previous, previous.reversed()))
-  expect rows(new_addresses(plan)) == [
+  expect sheet_rows(new_addresses(plan)) == [
     "al@a|lee@new|person|Ann Lee|Ash|",
     "al@a|y@new|earlier|||",
     "annie@a|z@new|earlier|||",
