@@ -1,12 +1,15 @@
-// These tests run the real main on a simulated machine, which starts with the files of example/.
+// These tests run the real main on a simulated machine.
+import json
 import server/scenarios {
   CommandResult, check_all_or_nothing, check_concurrent, read_file, run_command, write_file,
 }
 
 const example: [(Str, [u8])] = embed "../example/"
-const usual = "harbor pine --policy policy.json --out maps"
+const example_run = "harbor pine --policy policy.json --out maps"
 
 fn with_example(scene: fn()) { scenarios.run(main, autostart: false, files: example, scene) }
+
+fn with_empty_disk(scene: fn()) { scenarios.run(main, autostart: false, scene: scene) }
 
 fn lines_of(path: Str) -> List<Text> {
   text = read_file(path) else panic("the file was written")
@@ -15,7 +18,7 @@ fn lines_of(path: Str) -> List<Text> {
 
 test "the example's addresses are routed" with scenarios {
   with_example(() => {
-    expect run_command(usual) == CommandResult {}
+    expect run_command(example_run) == CommandResult {}
     lines = lines_of("maps/postfix/virtual")
     expect lines.has("john.smith@pine.example\tjohn.smith@harborpine.example")
     expect lines.has("jsmith@harbor.example\tjohn.a.smith@harborpine.example")
@@ -26,7 +29,7 @@ test "the example's addresses are routed" with scenarios {
 
 test "the other tables and both sheets are saved" with scenarios {
   with_example(() => {
-    expect run_command(usual) == CommandResult {}
+    expect run_command(example_run) == CommandResult {}
     dewi = "dewi@harborpine.example"
     expect lines_of("maps/postfix/domains").has("pinelabs.example\tOK")
     expect lines_of("maps/postfix/mailboxes").has("{dewi}\tharborpine.example/dewi/")
@@ -40,13 +43,10 @@ test "mistakes in several files are reported together, and nothing is written" w
   with_example(() => {
     write_file("harbor/lists.csv", "address,members\n")
     write_file("pine/forwards.csv", "address,targets\nx@pine.example,y\n")
-    expect run_command(usual) == CommandResult {
-      exit_code: 1,
-      stderr: "mailmaps: harbor/lists.csv: there's no column named aliases\n"
-        + "mailmaps: pine/forwards.csv: line 2: \"y\" isn't a mail address\n",
-    }
-
-    expect read_file("maps/postfix/virtual") is none
+    expect_refusal(example_run, [
+      "harbor/lists.csv: there's no column named aliases",
+      "pine/forwards.csv: line 2: \"y\" isn't a mail address",
+    ])
   })
 }
 
@@ -61,14 +61,11 @@ test "employees between two ditto marks stop the run" with scenarios {
     write_file("pine/staff.csv", staff)
     write_file("pine/lists.csv", "address,aliases,members\nsales@pine.example,,\n")
     write_file("pine/forwards.csv", "address,targets\n")
-    expect run_command(usual) == CommandResult {
-      exit_code: 1,
-      stderr: "mailmaps: pine/staff.csv: line 2: a cell has a line break, an @ and a comma, so a "
+    expect_refusal(example_run, [
+      "pine/staff.csv: line 2: a cell has a line break, an @ and a comma, so a "
         + "stray quote mark may have joined rows. If the cell was meant, take out its line breaks "
-        + "or its commas\n",
-    }
-
-    expect read_file("maps/postfix/virtual") is none
+        + "or its commas",
+    ])
   })
 }
 
@@ -77,41 +74,33 @@ test "an escape character in a middle name that no pattern uses stops the run" w
     write_file("policy.json", lines_of("policy.json").join("\n").replace(`{m}`, "x"))
     staff = lines_of("pine/staff.csv") + ["eve@pine.example,Eve,X\u{1b}[2J,Ito,,"]
     write_file("pine/staff.csv", staff.join("\n"))
-    expect run_command(usual) == CommandResult {
-      exit_code: 1,
-      stderr: `mailmaps: pine/staff.csv: line 6: the name "X\x1b[2J" has a control character`
-        + "\n",
-    }
-
-    expect read_file("maps/addresses.csv") is none
+    expect_refusal(example_run, [
+      `pine/staff.csv: line 6: the name "X\x1b[2J" has a control character`,
+    ])
   })
 }
 
 test "a mistake in the policy is reported under its name" with scenarios {
   with_example(() => {
     write_file("policy.json", `{"domain": "a b", "companies": {}, "person_patterns": ["x"]}`)
-    expect run_command(usual)
-      == CommandResult { exit_code: 1, stderr: "mailmaps: policy.json: \"a b\" isn't a domain\n" }
+    expect_refusal(example_run, ["policy.json: \"a b\" isn't a domain"])
   })
 }
 
 test "a member whose address would go to an employee stops the run" with scenarios {
   with_example(() => {
     write_file("pine/forwards.csv", "address,targets\npay@pine.example,Dewi@HarborPine.example\n")
-    expect run_command(usual) == CommandResult {
-      exit_code: 1,
-      stderr: "mailmaps: the forward pay@pine.example goes to dewi@harborpine.example, "
-        + "which is in neither directory\n",
-    }
-
-    expect read_file("maps/postfix/virtual") is none
+    expect_refusal(example_run, [
+      "the forward pay@pine.example goes to dewi@harborpine.example, "
+        + "which is in neither directory",
+    ])
   })
 }
 
 test "a forward that reaches nobody gets a warning, and no line" with scenarios {
   with_example(() => {
     write_file("pine/forwards.csv", "address,targets\nx@pine.example,x@pine.example\n")
-    expect run_command(usual) == CommandResult {
+    expect run_command(example_run) == CommandResult {
       stderr: "mailmaps: warning: the forward x@pine.example reaches nobody, "
         + "so its mail will be refused\n",
     }
@@ -125,7 +114,7 @@ test "with no forwards for them, postmaster and abuse each get a warning" with s
     write_file("harbor/forwards.csv", "address,targets\nceo@harbor.example,x@out\n")
     write_file("pine/forwards.csv", "address,targets\n")
     advice = "reaches nobody, so its mail will be refused: add a forward from it to someone"
-    expect run_command(usual) == CommandResult {
+    expect run_command(example_run) == CommandResult {
       stderr: "mailmaps: warning: postmaster@harborpine.example {advice}\n"
         + "mailmaps: warning: abuse@harborpine.example {advice}\n",
     }
@@ -143,7 +132,7 @@ test "a forward may have a reserved word in the new domain, and may be a target"
       abuse@harborpine.example,postmaster@harborpine.example
       """
     write_file("pine/forwards.csv", forwards)
-    expect run_command(usual) == CommandResult {}
+    expect run_command(example_run) == CommandResult {}
     for address in ["postmaster@harborpine.example", "abuse@harborpine.example"] {
       expect lines_of("maps/postfix/virtual").has("{address}\tdewi@harborpine.example")
       expect lines_of("maps/notices/dewi.txt").has("    {address} (a forward)")
@@ -168,21 +157,23 @@ test "a folder that has files in it is left alone" with scenarios {
 }
 
 test "two runs into one folder act as if one ran after the other" with scenarios {
-  with_example(() => check_concurrent(usual, usual, busy: ["busy"]))
+  with_example(() => check_concurrent(example_run, example_run, busy: ["busy"]))
 }
 
 test "whatever fails, the output is whole or absent" with scenarios {
-  with_example(() => check_all_or_nothing(usual))
+  with_example(() => check_all_or_nothing(example_run))
 }
 
 // The next tests are about later runs, of the companies Ash and Birch.
 const full_names = `"person_patterns": ["{given}.{family}", "{given}.{family}{n}"]`
-const later = "a b --policy policy.json --out maps --previous last.csv"
+const later_run = "a b --policy policy.json --out maps --previous last.csv"
 
-fn write_policy(domain: Str, settings: Str = full_names) {
-  fixed = `"companies": {"Ash": ["a.example"], "Birch": ["b.example"]}, `
-    + `"reserved": ["abuse", "postmaster"]`
-  write_file("policy.json", "\{\"domain\": \"{domain}\", {fixed}, {settings}}")
+// A policy for Ash, at a.example, and `second_company`, at b.example.
+fn write_policy(domain: Str, settings: Str = full_names, second_company: Str = "Birch") {
+  companies =
+    `"companies": {"Ash": ["a.example"], ` + json.quote(second_company) + `: ["b.example"]}`
+  reserved = `"reserved": ["abuse", "postmaster"]`
+  write_file("policy.json", "\{\"domain\": \"{domain}\", {companies}, {reserved}, {settings}}")
 }
 
 fn write_company(folder: Str, staff: Str = "", lists: Str = "", forwards: Str = "") {
@@ -201,13 +192,15 @@ fn changes_printed(command: Str) -> List<Text> {
   outcome.stdout.lines().map(line => copy line)
 }
 
-fn expect_refusal(message: Str) {
-  expect run_command(later) == CommandResult { exit_code: 1, stderr: "mailmaps: {message}\n" }
-  expect read_file("maps/addresses.csv") is none
+// The run has to print just these mistakes, and write nothing.
+fn expect_refusal(command: Str, messages: [Text]) {
+  stderr = messages.map(message => "mailmaps: {message}\n").join("")
+  expect run_command(command) == CommandResult { exit_code: 1, stderr }
+  expect read_file("maps/postfix/virtual") is none and read_file("maps/addresses.csv") is none
 }
 
 test "addresses stay through three runs, as staff join, leave and come back" with scenarios {
-  with_example(() => {
+  with_empty_disk(() => {
     write_policy("n.example")
     write_company("a", "ann@a.example,Ann,,Lee,2020-01-01,")
     write_company("b", "al@b.example,Ann,,Lee,2001-01-01,\ncy@b.example,Bo,,Ng,2026-12-01,")
@@ -219,7 +212,7 @@ test "addresses stay through three runs, as staff join, leave and come back" wit
         + `"bo@a.example","bo.ng@n.example","person","Bo Ng","Ash",""`
         + "\r\n",
     )
-    expect changes_printed(later) == [
+    expect changes_printed(later_run) == [
       "al@b.example: none -> ann.lee2@n.example",
       "bo@a.example: bo.ng@n.example -> none",
       "cy@b.example: none -> bo.ng2@n.example",
@@ -238,7 +231,7 @@ test "addresses stay through three runs, as staff join, leave and come back" wit
 }
 
 test "a new main address and a new merger leave their earlier addresses taken" with scenarios {
-  with_example(() => {
+  with_empty_disk(() => {
     merger = `"mergers": {"everyone": ["all@a.example", "all@b.example"]}`
     write_policy("n.example", "{full_names}, {merger}")
     write_company("a", "ann.roy@a.example,Ann,,Roy,,ann@a.example", "all@a.example,,ann@a.example")
@@ -249,7 +242,7 @@ test "a new main address and a new merger leave their earlier addresses taken" w
       "ann@a.example,ann.lee@n.example,person",
       "all@a.example,all@n.example,list",
     ])
-    expect changes_printed(later) == [
+    expect changes_printed(later_run) == [
       "al@b.example: none -> ann.lee2@n.example",
       "all-birch@b.example: none -> all-birch-birch@n.example",
       "all@a.example: all@n.example -> everyone@n.example",
@@ -261,7 +254,7 @@ test "a new main address and a new merger leave their earlier addresses taken" w
 }
 
 test "in a kept domain, a leaver's old address is retired, but a merger's isn't" with scenarios {
-  with_example(() => {
+  with_empty_disk(() => {
     patterns = `"person_patterns": ["{given}", "{given}.{family}", "{given}{n}"]`
     write_policy("a.example", patterns + `, "mergers": {"sales": ["sales@b.example"]}`)
     write_company("a", "ann@a.example,Ann,,Lee,,", forwards: "bo.ng@a.example,ann@a.example")
@@ -272,7 +265,7 @@ test "in a kept domain, a leaver's old address is retired, but a merger's isn't"
       "sales@a.example,sales@a.example,list",
       "sales@b.example,sales@a.example,list",
     ])
-    expect changes_printed(later) == [
+    expect changes_printed(later_run) == [
       "bo@a.example: bo.ng@a.example -> none",
       "bo@b.example: none -> bo2@a.example",
       "sales@a.example: sales@a.example -> none",
@@ -281,7 +274,7 @@ test "in a kept domain, a leaver's old address is retired, but a merger's isn't"
 }
 
 test "lists that shared an address can't just be parted" with scenarios {
-  with_example(() => {
+  with_empty_disk(() => {
     write_policy("n.example")
     write_company("a", "ann@a.example,Ann,,Lee,,", "sales@a.example,,ann@a.example")
     write_company("b", lists: "sales@b.example,,x@out.example")
@@ -290,25 +283,27 @@ test "lists that shared an address can't just be parted" with scenarios {
       "sales@a.example,sales@n.example,list",
       "sales@b.example,sales@n.example,list",
     ])
-    expect_refusal(
+    expect_refusal(later_run, [
       "sales@n.example can't go on reaching the list sales@b.example, "
-        + "since it also belongs to the list sales@a.example"
-    )
+        + "since it also belongs to the list sales@a.example",
+    ])
   })
 }
 
 test "a retired address can't become an alias" with scenarios {
-  with_example(() => {
+  with_empty_disk(() => {
     write_policy("a.example")
     write_company("a", "cy@a.example,Cy,,Oh,,Bo.Ng@a.example")
     write_company("b")
     write_last_sheet(["bo@b.example,bo.ng@a.example,retired"])
-    expect_refusal("bo.ng@a.example is retired, so it can't belong to Cy Oh <cy@a.example>")
+    expect_refusal(later_run, [
+      "bo.ng@a.example is retired, so it can't belong to Cy Oh <cy@a.example>",
+    ])
   })
 }
 
 test "someone's earlier address can't become a forward" with scenarios {
-  with_example(() => {
+  with_empty_disk(() => {
     write_policy("n.example")
     write_company("a", "ann@a.example,Ann,,Roy,,\nbo@a.example,Bo,,Ng,,")
     write_company("b", forwards: "ann.lee@n.example,bo@a.example")
@@ -316,32 +311,35 @@ test "someone's earlier address can't become a forward" with scenarios {
       "ann@a.example,ann.roy@n.example,person",
       "ann@a.example,ann.lee@n.example,earlier",
     ])
-    expect_refusal(
+    expect_refusal(later_run, [
       "ann.lee@n.example can't go on reaching Ann Roy <ann@a.example>, "
-        + "since it also belongs to the forward ann.lee@n.example"
-    )
+        + "since it also belongs to the forward ann.lee@n.example",
+    ])
   })
 }
 
 test "the sheet's mistakes are reported under its name, along with the policy's" with scenarios {
-  with_example(() => {
+  with_empty_disk(() => {
     write_company("a")
     write_company("b")
     write_last_sheet(["ann@a.example,ann@a.example,person"])
     write_policy("n.example")
-    expect_refusal("last.csv: line 2: the new address ann@a.example isn't in n.example")
+    expect_refusal(later_run, [
+      "last.csv: line 2: the new address ann@a.example isn't in n.example",
+    ])
 
     write_last_sheet(["ann,ann@a.example,person"])
     write_policy("a b")
-    expect_refusal(
-      "policy.json: \"a b\" isn't a domain\nmailmaps: last.csv: line 2: \"ann\" isn't a mail address"
-    )
+    expect_refusal(later_run, [
+      "policy.json: \"a b\" isn't a domain",
+      "last.csv: line 2: \"ann\" isn't a mail address",
+    ])
   })
 }
 
 test "a missing sheet is an error" with scenarios {
   with_example(() => {
-    expect run_command("{usual} --previous nowhere")
+    expect run_command("{example_run} --previous nowhere")
       == CommandResult { exit_code: 2, stderr: "mailmaps: nowhere: no such file or folder\n" }
   })
 }
@@ -351,7 +349,7 @@ test "no change is printed unless the results were saved" with scenarios {
     write_last_sheet([])
     outcome = run_command("harbor pine --policy policy.json --out pine --previous last.csv")
     expect (outcome.exit_code, outcome.stdout) == (3, "")
-    expect changes_printed("{usual} --previous last.csv").size == 12
+    expect changes_printed("{example_run} --previous last.csv").size == 12
   })
 }
 
@@ -360,7 +358,7 @@ test "a slash in a kept address doesn't name another folder" with scenarios {
   with_example(() => {
     address = "{local}@harborpine.example"
     write_last_sheet(["dewi@pine.example,{address},person"])
-    expect run_command("{usual} --previous last.csv").exit_code == 0
+    expect run_command("{example_run} --previous last.csv").exit_code == 0
     expect lines_of("maps/postfix/mailboxes").has("{address}\tharborpine.example/{name}/")
     expect lines_of("maps/notices/{name}.txt").has("    {address}")
   })
@@ -369,12 +367,15 @@ test "a slash in a kept address doesn't name another folder" with scenarios {
 // The next are about members who have left.
 const skipping_run = "a b --policy policy.json --out maps --skip-unknown"
 
+const announced_reason = "which is in neither directory: "
+  + "an earlier run gave it out, and members go by their old addresses"
+
 const sales_skips_bo =
   "mailmaps: warning: the list sales@a.example skips bo@a.example, which is in neither directory\n"
 
 // Ann is at Ash and Cy is at Birch. Ann answers for postmaster and abuse, so they get no warning.
 fn with_ann_and_cy(lists: Str = "", forwards: Str = "", scene: fn()) {
-  with_example(() => {
+  with_empty_disk(() => {
     write_policy("n.example")
     required = "postmaster@n.example,ann@a.example\nabuse@n.example,ann@a.example"
     write_company("a", "ann@a.example,Ann,,Lee,2019-03-01,", lists, required)
@@ -385,11 +386,9 @@ fn with_ann_and_cy(lists: Str = "", forwards: Str = "", scene: fn()) {
 
 test "a list skips a member who has left, but only with the option" with scenarios {
   with_ann_and_cy("sales@a.example,,ann@a.example bo@a.example", scene: () => {
-    expect run_command("a b --policy policy.json --out maps") == CommandResult {
-      exit_code: 1,
-      stderr: "mailmaps: the list sales@a.example goes to bo@a.example, "
-        + "which is in neither directory\n",
-    }
+    expect_refusal("a b --policy policy.json --out maps", [
+      "the list sales@a.example goes to bo@a.example, which is in neither directory",
+    ])
 
     expect run_command(skipping_run) == CommandResult { stderr: sales_skips_bo }
     expect lines_of("maps/postfix/virtual").has("sales@n.example\tann.lee@n.example")
@@ -428,7 +427,7 @@ test "a later run skips a leaver, and prints that they've gone" with scenarios {
       "bo@a.example,bo.ng@n.example,person",
       "sales@a.example,sales@n.example,list",
     ])
-    expect run_command("{later} --skip-unknown") == CommandResult {
+    expect run_command("{later_run} --skip-unknown") == CommandResult {
       stdout: "bo@a.example: bo.ng@n.example -> none\ncy@b.example: none -> cy.fox@n.example\n",
       stderr: sales_skips_bo,
     }
@@ -444,8 +443,7 @@ test "the option doesn't skip a malformed member, or one in just the new domain"
     ),
   )
   with_ann_and_cy("sales@a.example,,ann@a.example {member}", scene: () => {
-    expect run_command(skipping_run)
-      == CommandResult { exit_code: 1, stderr: "mailmaps: {message}\n" }
+    expect_refusal(skipping_run, [message])
   })
 }
 
@@ -453,10 +451,9 @@ test "the option doesn't skip a merger's missing list" with scenarios {
   with_ann_and_cy("sales@a.example,,ann@a.example bo@a.example", scene: () => {
     merger = `"mergers": {"sales": ["sales@a.example", "sales@b.example"]}`
     write_policy("n.example", "{full_names}, {merger}")
-    expect run_command(skipping_run) == CommandResult {
-      exit_code: 1,
-      stderr: "mailmaps: the merger sales@n.example names sales@b.example, which isn't a list\n",
-    }
+    expect_refusal(skipping_run, [
+      "the merger sales@n.example names sales@b.example, which isn't a list",
+    ])
   })
 }
 
@@ -469,12 +466,13 @@ test "no skip is reported unless the results were saved" with scenarios {
 
 test "the README's second run skips Pine's John Smith" with scenarios {
   with_example(() => {
-    expect run_command(usual) == CommandResult {}
+    expect run_command(example_run) == CommandResult {}
     staff = lines_of("pine/staff.csv").filter(line => not line.starts_with("John.Smith@"))
     write_file("pine/staff.csv", staff.join("\n"))
     joined = lines_of("harbor/staff.csv") + ["js@harbor.example,John,,Smith,,"]
     write_file("harbor/staff.csv", joined.join("\n"))
-    expect run_command("{usual}2 --previous maps/addresses.csv --skip-unknown") == CommandResult {
+    second_run = "harbor pine --policy policy.json --out maps2 --previous maps/addresses.csv"
+    expect run_command("{second_run} --skip-unknown") == CommandResult {
       stdout: "john.smith@pine.example: john.smith@harborpine.example -> none\n"
         + "js@harbor.example: none -> john.smith2@harborpine.example\n",
       stderr: "mailmaps: warning: the list sales@pine.example skips john.smith@pine.example, "
@@ -483,19 +481,9 @@ test "the README's second run skips Pine's John Smith" with scenarios {
   })
 }
 
-fn expect_refusal_of_announced(command: Str, sender: Str, address: Str) {
-  expect run_command(command) == CommandResult {
-    exit_code: 1,
-    stderr: "mailmaps: {sender} goes to {address}, which is in neither directory: "
-      + "an earlier run gave it out, and members go by their old addresses\n",
-  }
-
-  expect read_file("maps/addresses.csv") is none
-}
-
 test "a member who's named by their announced address stops the run" with scenarios {
-  command = each("{later} --skip-unknown", "{later}")
-  with_example(() => {
+  command = each("{later_run} --skip-unknown", "{later_run}")
+  with_empty_disk(() => {
     write_policy("a.example")
     write_company("a", "ann@a.example,Ann,,Lee,,", "sales@a.example,,ann@a.example bo.ng@a.example")
     write_company("b", "bng@b.example,Bo,,Ng,,")
@@ -504,19 +492,21 @@ test "a member who's named by their announced address stops the run" with scenar
       "bng@b.example,bo.ng@a.example,person",
       "sales@a.example,sales@a.example,list",
     ])
-    expect_refusal_of_announced(command, "the list sales@a.example", "bo.ng@a.example")
+    expect_refusal(command, [
+      "the list sales@a.example goes to bo.ng@a.example, {announced_reason}",
+    ])
 
     // Once he has left, the address is retired, and can be skipped.
     write_company("b")
-    outcome = run_command("{later} --skip-unknown")
+    outcome = run_command("{later_run} --skip-unknown")
     expect (outcome.exit_code, outcome.stdout) == (0, "bng@b.example: bo.ng@a.example -> none\n")
     expect outcome.stderr.contains("the list sales@a.example skips bo.ng@a.example")
   })
 }
 
 test "a target that's someone's earlier address stops the run" with scenarios {
-  command = each("{later} --skip-unknown", "{later}")
-  with_example(() => {
+  command = each("{later_run} --skip-unknown", "{later_run}")
+  with_empty_disk(() => {
     write_policy("a.example")
     write_company("a", "ann@a.example,Ann,,Lee,,")
     forwards = "tips@b.example,ann@a.example Bo.Wu@a.example"
@@ -526,12 +516,14 @@ test "a target that's someone's earlier address stops the run" with scenarios {
       "bng@b.example,bo.ng@a.example,person",
       "bng@b.example,bo.wu@a.example,earlier",
     ])
-    expect_refusal_of_announced(command, "the forward tips@b.example", "bo.wu@a.example")
+    expect_refusal(command, [
+      "the forward tips@b.example goes to bo.wu@a.example, {announced_reason}",
+    ])
   })
 }
 
 test "a person and a list pass over skipped addresses, and the sheet says why" with scenarios {
-  with_example(() => {
+  with_empty_disk(() => {
     write_policy("a.example")
     write_company(
       "a",
@@ -541,7 +533,7 @@ test "a person and a list pass over skipped addresses, and the sheet says why" w
     )
     write_company("b", "bng@b.example,Bo,,Ng,,", "press@b.example,,bng@b.example")
     write_last_sheet([])
-    expect changes_printed("{later} --skip-unknown") == [
+    expect changes_printed("{later_run} --skip-unknown") == [
       "ann@a.example: none -> ann.lee@a.example",
       "bng@b.example: none -> bo.ng2@a.example",
       "press@b.example: none -> press-birch@a.example",
@@ -555,29 +547,28 @@ test "a person and a list pass over skipped addresses, and the sheet says why" w
 }
 
 test "a merger can't be named as a skipped address is" with scenarios {
-  with_example(() => {
+  with_empty_disk(() => {
     merger = `"mergers": {"team": ["sales@a.example", "sales@b.example"]}`
     write_policy("a.example", "{full_names}, {merger}")
     write_company("a", "ann@a.example,Ann,,Lee,,", "sales@a.example,,ann@a.example team@a.example")
     write_company("b", "bng@b.example,Bo,,Ng,,", "sales@b.example,,bng@b.example")
-    expect run_command(skipping_run) == CommandResult {
-      exit_code: 1,
-      stderr: "mailmaps: a merger needs another name: "
-        + "team@a.example is a skipped address that a list or forward still names\n",
-    }
+    expect_refusal(skipping_run, [
+      "a merger needs another name: "
+        + "team@a.example is a skipped address that a list or forward still names",
+    ])
   })
 }
 
 // The next are about replaced mailboxes.
 test "a replaced mailbox gets a warning, which the next run doesn't repeat" with scenarios {
-  with_example(() => {
+  with_empty_disk(() => {
     write_policy("n.example")
     write_company("a", "aoh@a.example,Ann,,Oh,,alee@a.example")
     write_company("b", forwards: "postmaster@n.example,aoh@a.example")
     write_last_sheet(["alee@a.example,ann.lee@n.example,person"])
     no_abuse = "mailmaps: warning: abuse@n.example reaches nobody, so its mail will be refused: "
       + "add a forward from it to someone\n"
-    expect run_command(later) == CommandResult {
+    expect run_command(later_run) == CommandResult {
       stdout: "alee@a.example: ann.lee@n.example -> none\naoh@a.example: none -> ann.oh@n.example\n",
       stderr: no_abuse
         + "mailmaps: warning: the mailbox ann.lee@n.example is replaced by ann.oh@n.example, "
@@ -591,13 +582,12 @@ test "a replaced mailbox gets a warning, which the next run doesn't repeat" with
 
 // The rest are about spelling.
 test "a company's name may have a no-break space" with scenarios {
-  with_example(() => {
-    write_policy("n.example")
-    write_file("policy.json", lines_of("policy.json")[0].replace("Birch", "Birch\u{a0}Labs"))
+  with_empty_disk(() => {
+    write_policy("n.example", second_company: "Birch\u{a0}Labs")
     write_company("a", "ann@a.example,Ann,,Lee,,", "all@a.example,,ann@a.example")
     write_company("b", "bng@b.example,Bo,,Ng,,", "all@b.example,,bng@b.example")
     write_last_sheet([])
-    expect changes_printed(later) == [
+    expect changes_printed(later_run) == [
       "all@a.example: none -> all@n.example",
       "all@b.example: none -> all-birchlabs@n.example",
       "ann@a.example: none -> ann.lee@n.example",
@@ -607,7 +597,7 @@ test "a company's name may have a no-break space" with scenarios {
 }
 
 test "a substitution doesn't match a letter that has a further accent" with scenarios {
-  with_example(() => {
+  with_empty_disk(() => {
     substitutions = `"\u1ecd": "or", "\u1ecd\u0300": "aw", "र": "r", "\u093e": "a", "म": "m"`
     write_policy("n.example", "{full_names}, \"substitutions\": \{{substitutions}}")
     staff = [
@@ -619,7 +609,7 @@ test "a substitution doesn't match a letter that has a further accent" with scen
     write_company("a", staff.join("\n"))
     write_company("b", "rk@b.example,राम,,Kumar,,")
     write_last_sheet([])
-    expect changes_printed(later) == [
+    expect changes_printed(later_run) == [
       "ba@a.example: none -> bola.ade@n.example",
       "bo@a.example: none -> bola.oke@n.example",
       "bu@a.example: none -> borla.uba@n.example",
@@ -630,12 +620,14 @@ test "a substitution doesn't match a letter that has a further accent" with scen
 }
 
 test "a letter that can't be spelled is shown with all its accents" with scenarios {
-  with_example(() => {
+  with_empty_disk(() => {
     write_policy("n.example", full_names + `, "substitutions": {"ɔ": "o"}`)
     letter = "ɔ\u{303}\u{301}"
     write_company("a", "k@a.example,K{letter}fi,,Ade,,")
     write_company("b")
     write_last_sheet([])
-    expect_refusal("the policy needs a substitution for \"{letter}\", to spell \"K{letter}fi\"")
+    expect_refusal(later_run, [
+      "the policy needs a substitution for \"{letter}\", to spell \"K{letter}fi\"",
+    ])
   })
 }
