@@ -6,15 +6,68 @@ import server/scenarios {
 
 const example: [(Str, [u8])] = embed "../example/"
 const example_run = "harbor pine --policy policy.json --out maps"
+const later_run = "a b --policy policy.json --out maps --previous last.csv"
+const skipping_run = "a b --policy policy.json --out maps --skip-unknown"
+const full_names = `"person_patterns": ["{given}.{family}", "{given}.{family}{n}"]`
+
+const announced_reason = "which is in neither directory: "
+  + "an earlier run gave it out, and members go by their old addresses"
+
+const sales_skips_bo =
+  "mailmaps: warning: the list sales@a.example skips bo@a.example, which is in neither directory\n"
+
+// A policy for Ash, at a.example, and `second_company`, at b.example.
+fn write_policy(domain: Str, settings: Str = full_names, second_company: Str = "Birch") {
+  companies =
+    `"companies": {"Ash": ["a.example"], ` + json.quote(second_company) + `: ["b.example"]}`
+  reserved = `"reserved": ["abuse", "postmaster"]`
+  write_file("policy.json", "\{\"domain\": \"{domain}\", {companies}, {reserved}, {settings}}")
+}
+
+fn write_company(folder: Str, staff: Str = "", lists: Str = "", forwards: Str = "") {
+  write_file("{folder}/staff.csv", "address,given,middle,family,started,aliases\n{staff}")
+  write_file("{folder}/lists.csv", "address,aliases,members\n{lists}")
+  write_file("{folder}/forwards.csv", "address,targets\n{forwards}")
+}
+
+fn write_last_sheet(rows: [Str]) {
+  write_file("last.csv", "old address,new address,kind\n{rows.join("\n")}\n")
+}
 
 fn with_example(scene: fn()) { scenarios.run(main, autostart: false, files: example, scene) }
 
 fn with_empty_disk(scene: fn()) { scenarios.run(main, autostart: false, scene: scene) }
 
+// Ann is at Ash and Cy is at Birch. Ann answers for postmaster and abuse, so they get no warning.
+fn with_ann_and_cy(lists: Str = "", forwards: Str = "", scene: fn()) {
+  with_empty_disk(() => {
+    write_policy("n.example")
+    required = "postmaster@n.example,ann@a.example\nabuse@n.example,ann@a.example"
+    write_company("a", "ann@a.example,Ann,,Lee,2019-03-01,", lists, required)
+    write_company("b", "cy@b.example,Cy,,Fox,2020-05-04,", forwards: forwards)
+    scene()
+  })
+}
+
 fn lines_of(path: Str) -> List<Text> {
   text = read_file(path) else panic("the file was written")
   text.lines().map(line => copy line)
 }
+
+fn changes_printed(command: Str) -> List<Text> {
+  outcome = run_command(command)
+  expect outcome.exit_code == 0
+  outcome.stdout.lines().map(line => copy line)
+}
+
+// The run has to print just these mistakes, and write nothing.
+fn expect_refusal(command: Str, messages: [Text]) {
+  stderr = messages.map(message => "mailmaps: {message}\n").join("")
+  expect run_command(command) == CommandResult { exit_code: 1, stderr }
+  expect read_file("maps/postfix/virtual") is none and read_file("maps/addresses.csv") is none
+}
+
+// A first run.
 
 test "the example's addresses are routed" with scenarios {
   with_example(() => {
@@ -39,6 +92,39 @@ test "the other tables and both sheets are saved" with scenarios {
   })
 }
 
+test "a forward may have a reserved word in the new domain, and may be a target" with scenarios {
+  with_example(() => {
+    write_file("harbor/forwards.csv", "address,targets\nceo@harbor.example,x@out\n")
+    forwards = """
+      address,targets
+      Postmaster@HarborPine.example,dewi@pine.example
+      abuse@harborpine.example,postmaster@harborpine.example
+      """
+    write_file("pine/forwards.csv", forwards)
+    expect run_command(example_run) == CommandResult {}
+    for address in ["postmaster@harborpine.example", "abuse@harborpine.example"] {
+      expect lines_of("maps/postfix/virtual").has("{address}\tdewi@harborpine.example")
+      expect lines_of("maps/notices/dewi.txt").has("    {address} (a forward)")
+    }
+  })
+}
+
+// Input that's missing or has mistakes.
+
+test "a missing file is an error" with scenarios {
+  with_example(() => {
+    expect run_command("harbor pine --policy nowhere --out maps")
+      == CommandResult { exit_code: 2, stderr: "mailmaps: nowhere: no such file or folder\n" }
+  })
+}
+
+test "a missing sheet is an error" with scenarios {
+  with_example(() => {
+    expect run_command("{example_run} --previous nowhere")
+      == CommandResult { exit_code: 2, stderr: "mailmaps: nowhere: no such file or folder\n" }
+  })
+}
+
 test "mistakes in several files are reported together, and nothing is written" with scenarios {
   with_example(() => {
     write_file("harbor/lists.csv", "address,members\n")
@@ -46,6 +132,32 @@ test "mistakes in several files are reported together, and nothing is written" w
     expect_refusal(example_run, [
       "harbor/lists.csv: there's no column named aliases",
       "pine/forwards.csv: line 2: \"y\" isn't a mail address",
+    ])
+  })
+}
+
+test "a mistake in the policy is reported under its name" with scenarios {
+  with_example(() => {
+    write_file("policy.json", `{"domain": "a b", "companies": {}, "person_patterns": ["x"]}`)
+    expect_refusal(example_run, ["policy.json: \"a b\" isn't a domain"])
+  })
+}
+
+test "the sheet's mistakes are reported under its name, along with the policy's" with scenarios {
+  with_empty_disk(() => {
+    write_company("a")
+    write_company("b")
+    write_last_sheet(["ann@a.example,ann@a.example,person"])
+    write_policy("n.example")
+    expect_refusal(later_run, [
+      "last.csv: line 2: the new address ann@a.example isn't in n.example",
+    ])
+
+    write_last_sheet(["ann,ann@a.example,person"])
+    write_policy("a b")
+    expect_refusal(later_run, [
+      "policy.json: \"a b\" isn't a domain",
+      "last.csv: line 2: \"ann\" isn't a mail address",
     ])
   })
 }
@@ -80,123 +192,76 @@ test "an escape character in a middle name that no pattern uses stops the run" w
   })
 }
 
-test "a mistake in the policy is reported under its name" with scenarios {
-  with_example(() => {
-    write_file("policy.json", `{"domain": "a b", "companies": {}, "person_patterns": ["x"]}`)
-    expect_refusal(example_run, ["policy.json: \"a b\" isn't a domain"])
+// Spelling.
+
+test "a company's name may have a no-break space" with scenarios {
+  with_empty_disk(() => {
+    write_policy("n.example", second_company: "Birch\u{a0}Labs")
+    write_company("a", "ann@a.example,Ann,,Lee,,", "all@a.example,,ann@a.example")
+    write_company("b", "bng@b.example,Bo,,Ng,,", "all@b.example,,bng@b.example")
+    write_last_sheet([])
+    expect changes_printed(later_run) == [
+      "all@a.example: none -> all@n.example",
+      "all@b.example: none -> all-birchlabs@n.example",
+      "ann@a.example: none -> ann.lee@n.example",
+      "bng@b.example: none -> bo.ng@n.example",
+    ]
   })
 }
 
-test "a member whose address would go to an employee stops the run" with scenarios {
-  with_example(() => {
-    write_file("pine/forwards.csv", "address,targets\npay@pine.example,Dewi@HarborPine.example\n")
-    expect_refusal(example_run, [
-      "the forward pay@pine.example goes to dewi@harborpine.example, "
-        + "which is in neither directory",
+test "a substitution doesn't match a letter that has a further accent" with scenarios {
+  with_empty_disk(() => {
+    substitutions = `"\u1ecd": "or", "\u1ecd\u0300": "aw", "र": "r", "\u093e": "a", "म": "m"`
+    write_policy("n.example", "{full_names}, \"substitutions\": \{{substitutions}}")
+    staff = [
+      "ba@a.example,B\u{1ecd}\u{301}la,,Ade,,",
+      "bo@a.example,B\u{1ed9}la,,Oke,,",
+      "bu@a.example,Bo\u{323}la,,Uba,,",
+      "by@a.example,B\u{1ecd}\u{300}la,,Yar,,",
+    ]
+    write_company("a", staff.join("\n"))
+    write_company("b", "rk@b.example,राम,,Kumar,,")
+    write_last_sheet([])
+    expect changes_printed(later_run) == [
+      "ba@a.example: none -> bola.ade@n.example",
+      "bo@a.example: none -> bola.oke@n.example",
+      "bu@a.example: none -> borla.uba@n.example",
+      "by@a.example: none -> bawla.yar@n.example",
+      "rk@b.example: none -> ram.kumar@n.example",
+    ]
+  })
+}
+
+test "a letter that can't be spelled is shown with all its accents" with scenarios {
+  with_empty_disk(() => {
+    write_policy("n.example", full_names + `, "substitutions": {"ɔ": "o"}`)
+    letter = "ɔ\u{303}\u{301}"
+    write_company("a", "k@a.example,K{letter}fi,,Ade,,")
+    write_company("b")
+    write_last_sheet([])
+    expect_refusal(later_run, [
+      "the policy needs a substitution for \"{letter}\", to spell \"K{letter}fi\"",
     ])
   })
 }
 
-test "a forward that reaches nobody gets a warning, and no line" with scenarios {
+// Keeping the addresses that earlier runs gave out.
+
+test "the README's second run skips Pine's John Smith" with scenarios {
   with_example(() => {
-    write_file("pine/forwards.csv", "address,targets\nx@pine.example,x@pine.example\n")
-    expect run_command(example_run) == CommandResult {
-      stderr: "mailmaps: warning: the forward x@pine.example reaches nobody, "
-        + "so its mail will be refused\n",
-    }
-
-    expect not lines_of("maps/postfix/virtual").any(line => line.contains("x@pine.example"))
-  })
-}
-
-test "with no forwards for them, postmaster and abuse each get a warning" with scenarios {
-  with_example(() => {
-    write_file("harbor/forwards.csv", "address,targets\nceo@harbor.example,x@out\n")
-    write_file("pine/forwards.csv", "address,targets\n")
-    advice = "reaches nobody, so its mail will be refused: add a forward from it to someone"
-    expect run_command(example_run) == CommandResult {
-      stderr: "mailmaps: warning: postmaster@harborpine.example {advice}\n"
-        + "mailmaps: warning: abuse@harborpine.example {advice}\n",
-    }
-
-    expect lines_of("maps/postfix/virtual").has("ceo@harbor.example\tx@out")
-  })
-}
-
-test "a forward may have a reserved word in the new domain, and may be a target" with scenarios {
-  with_example(() => {
-    write_file("harbor/forwards.csv", "address,targets\nceo@harbor.example,x@out\n")
-    forwards = """
-      address,targets
-      Postmaster@HarborPine.example,dewi@pine.example
-      abuse@harborpine.example,postmaster@harborpine.example
-      """
-    write_file("pine/forwards.csv", forwards)
     expect run_command(example_run) == CommandResult {}
-    for address in ["postmaster@harborpine.example", "abuse@harborpine.example"] {
-      expect lines_of("maps/postfix/virtual").has("{address}\tdewi@harborpine.example")
-      expect lines_of("maps/notices/dewi.txt").has("    {address} (a forward)")
+    staff = lines_of("pine/staff.csv").filter(line => not line.starts_with("John.Smith@"))
+    write_file("pine/staff.csv", staff.join("\n"))
+    joined = lines_of("harbor/staff.csv") + ["js@harbor.example,John,,Smith,,"]
+    write_file("harbor/staff.csv", joined.join("\n"))
+    second_run = "harbor pine --policy policy.json --out maps2 --previous maps/addresses.csv"
+    expect run_command("{second_run} --skip-unknown") == CommandResult {
+      stdout: "john.smith@pine.example: john.smith@harborpine.example -> none\n"
+        + "js@harbor.example: none -> john.smith2@harborpine.example\n",
+      stderr: "mailmaps: warning: the list sales@pine.example skips john.smith@pine.example, "
+        + "which is in neither directory\n",
     }
   })
-}
-
-test "a missing file is an error" with scenarios {
-  with_example(() => {
-    expect run_command("harbor pine --policy nowhere --out maps")
-      == CommandResult { exit_code: 2, stderr: "mailmaps: nowhere: no such file or folder\n" }
-  })
-}
-
-test "a folder that has files in it is left alone" with scenarios {
-  with_example(() => {
-    before = lines_of("pine/staff.csv")
-    expect run_command("harbor pine --policy policy.json --out pine").exit_code == 3
-    expect lines_of("pine/staff.csv") == before
-    expect read_file("pine/postfix/virtual") is none
-  })
-}
-
-test "two runs into one folder act as if one ran after the other" with scenarios {
-  with_example(() => check_concurrent(example_run, example_run, busy: ["busy"]))
-}
-
-test "whatever fails, the output is whole or absent" with scenarios {
-  with_example(() => check_all_or_nothing(example_run))
-}
-
-// The next tests are about later runs, of the companies Ash and Birch.
-const full_names = `"person_patterns": ["{given}.{family}", "{given}.{family}{n}"]`
-const later_run = "a b --policy policy.json --out maps --previous last.csv"
-
-// A policy for Ash, at a.example, and `second_company`, at b.example.
-fn write_policy(domain: Str, settings: Str = full_names, second_company: Str = "Birch") {
-  companies =
-    `"companies": {"Ash": ["a.example"], ` + json.quote(second_company) + `: ["b.example"]}`
-  reserved = `"reserved": ["abuse", "postmaster"]`
-  write_file("policy.json", "\{\"domain\": \"{domain}\", {companies}, {reserved}, {settings}}")
-}
-
-fn write_company(folder: Str, staff: Str = "", lists: Str = "", forwards: Str = "") {
-  write_file("{folder}/staff.csv", "address,given,middle,family,started,aliases\n{staff}")
-  write_file("{folder}/lists.csv", "address,aliases,members\n{lists}")
-  write_file("{folder}/forwards.csv", "address,targets\n{forwards}")
-}
-
-fn write_last_sheet(rows: [Str]) {
-  write_file("last.csv", "old address,new address,kind\n{rows.join("\n")}\n")
-}
-
-fn changes_printed(command: Str) -> List<Text> {
-  outcome = run_command(command)
-  expect outcome.exit_code == 0
-  outcome.stdout.lines().map(line => copy line)
-}
-
-// The run has to print just these mistakes, and write nothing.
-fn expect_refusal(command: Str, messages: [Text]) {
-  stderr = messages.map(message => "mailmaps: {message}\n").join("")
-  expect run_command(command) == CommandResult { exit_code: 1, stderr }
-  expect read_file("maps/postfix/virtual") is none and read_file("maps/addresses.csv") is none
 }
 
 test "addresses stay through three runs, as staff join, leave and come back" with scenarios {
@@ -273,6 +338,17 @@ test "in a kept domain, a leaver's old address is retired, but a merger's isn't"
   })
 }
 
+test "a slash in a kept address doesn't name another folder" with scenarios {
+  (local, name) = each(("john.smith/", "john.smith%2F"), ("/./x", "%2F.%2Fx"))
+  with_example(() => {
+    address = "{local}@harborpine.example"
+    write_last_sheet(["dewi@pine.example,{address},person"])
+    expect run_command("{example_run} --previous last.csv").exit_code == 0
+    expect lines_of("maps/postfix/mailboxes").has("{address}\tharborpine.example/{name}/")
+    expect lines_of("maps/notices/{name}.txt").has("    {address}")
+  })
+}
+
 test "lists that shared an address can't just be parted" with scenarios {
   with_empty_disk(() => {
     write_policy("n.example")
@@ -318,71 +394,7 @@ test "someone's earlier address can't become a forward" with scenarios {
   })
 }
 
-test "the sheet's mistakes are reported under its name, along with the policy's" with scenarios {
-  with_empty_disk(() => {
-    write_company("a")
-    write_company("b")
-    write_last_sheet(["ann@a.example,ann@a.example,person"])
-    write_policy("n.example")
-    expect_refusal(later_run, [
-      "last.csv: line 2: the new address ann@a.example isn't in n.example",
-    ])
-
-    write_last_sheet(["ann,ann@a.example,person"])
-    write_policy("a b")
-    expect_refusal(later_run, [
-      "policy.json: \"a b\" isn't a domain",
-      "last.csv: line 2: \"ann\" isn't a mail address",
-    ])
-  })
-}
-
-test "a missing sheet is an error" with scenarios {
-  with_example(() => {
-    expect run_command("{example_run} --previous nowhere")
-      == CommandResult { exit_code: 2, stderr: "mailmaps: nowhere: no such file or folder\n" }
-  })
-}
-
-test "no change is printed unless the results were saved" with scenarios {
-  with_example(() => {
-    write_last_sheet([])
-    outcome = run_command("harbor pine --policy policy.json --out pine --previous last.csv")
-    expect (outcome.exit_code, outcome.stdout) == (3, "")
-    expect changes_printed("{example_run} --previous last.csv").size == 12
-  })
-}
-
-test "a slash in a kept address doesn't name another folder" with scenarios {
-  (local, name) = each(("john.smith/", "john.smith%2F"), ("/./x", "%2F.%2Fx"))
-  with_example(() => {
-    address = "{local}@harborpine.example"
-    write_last_sheet(["dewi@pine.example,{address},person"])
-    expect run_command("{example_run} --previous last.csv").exit_code == 0
-    expect lines_of("maps/postfix/mailboxes").has("{address}\tharborpine.example/{name}/")
-    expect lines_of("maps/notices/{name}.txt").has("    {address}")
-  })
-}
-
-// The next are about members who have left.
-const skipping_run = "a b --policy policy.json --out maps --skip-unknown"
-
-const announced_reason = "which is in neither directory: "
-  + "an earlier run gave it out, and members go by their old addresses"
-
-const sales_skips_bo =
-  "mailmaps: warning: the list sales@a.example skips bo@a.example, which is in neither directory\n"
-
-// Ann is at Ash and Cy is at Birch. Ann answers for postmaster and abuse, so they get no warning.
-fn with_ann_and_cy(lists: Str = "", forwards: Str = "", scene: fn()) {
-  with_empty_disk(() => {
-    write_policy("n.example")
-    required = "postmaster@n.example,ann@a.example\nabuse@n.example,ann@a.example"
-    write_company("a", "ann@a.example,Ann,,Lee,2019-03-01,", lists, required)
-    write_company("b", "cy@b.example,Cy,,Fox,2020-05-04,", forwards: forwards)
-    scene()
-  })
-}
+// Members and targets that are skipped.
 
 test "a list skips a member who has left, but only with the option" with scenarios {
   with_ann_and_cy("sales@a.example,,ann@a.example bo@a.example", scene: () => {
@@ -434,50 +446,52 @@ test "a later run skips a leaver, and prints that they've gone" with scenarios {
   })
 }
 
-test "the option doesn't skip a malformed member, or one in just the new domain" with scenarios {
-  (member, message) = each(
-    ("bo.a.example", `a/lists.csv: line 2: "bo.a.example" isn't a mail address`),
-    (
-      "zed@n.example",
-      "the list sales@a.example goes to zed@n.example, which is in neither directory",
-    ),
-  )
-  with_ann_and_cy("sales@a.example,,ann@a.example {member}", scene: () => {
-    expect_refusal(skipping_run, [message])
+test "a person and a list pass over skipped addresses, and the sheet says why" with scenarios {
+  with_empty_disk(() => {
+    write_policy("a.example")
+    write_company(
+      "a",
+      "ann@a.example,Ann,,Lee,,",
+      "sales@a.example,,ann@a.example bo.ng@a.example",
+      "tips@a.example,ann@a.example Press@a.example",
+    )
+    write_company("b", "bng@b.example,Bo,,Ng,,", "press@b.example,,bng@b.example")
+    write_last_sheet([])
+    expect changes_printed("{later_run} --skip-unknown") == [
+      "ann@a.example: none -> ann.lee@a.example",
+      "bng@b.example: none -> bo.ng2@a.example",
+      "press@b.example: none -> press-birch@a.example",
+      "sales@a.example: none -> sales@a.example",
+    ]
+    expect lines_of("maps/addresses.csv").filter(line => line.contains("bo.ng@")) == [
+      `"bng@b.example","bo.ng2@a.example","person","Bo Ng","Birch",`
+        + `"bo.ng@a.example is a skipped address that a list or forward still names"`,
+    ]
   })
 }
 
-test "the option doesn't skip a merger's missing list" with scenarios {
-  with_ann_and_cy("sales@a.example,,ann@a.example bo@a.example", scene: () => {
-    merger = `"mergers": {"sales": ["sales@a.example", "sales@b.example"]}`
-    write_policy("n.example", "{full_names}, {merger}")
+test "a merger can't be named as a skipped address is" with scenarios {
+  with_empty_disk(() => {
+    merger = `"mergers": {"team": ["sales@a.example", "sales@b.example"]}`
+    write_policy("a.example", "{full_names}, {merger}")
+    write_company("a", "ann@a.example,Ann,,Lee,,", "sales@a.example,,ann@a.example team@a.example")
+    write_company("b", "bng@b.example,Bo,,Ng,,", "sales@b.example,,bng@b.example")
     expect_refusal(skipping_run, [
-      "the merger sales@n.example names sales@b.example, which isn't a list",
+      "a merger needs another name: "
+        + "team@a.example is a skipped address that a list or forward still names",
     ])
   })
 }
 
-test "no skip is reported unless the results were saved" with scenarios {
-  with_ann_and_cy("sales@a.example,,ann@a.example bo@a.example", scene: () => {
-    outcome = run_command("a b --policy policy.json --out b --skip-unknown")
-    expect outcome.exit_code == 3 and not outcome.stderr.contains("skips")
-  })
-}
+// Members, targets and merged lists that are refused.
 
-test "the README's second run skips Pine's John Smith" with scenarios {
+test "a member whose address would go to an employee stops the run" with scenarios {
   with_example(() => {
-    expect run_command(example_run) == CommandResult {}
-    staff = lines_of("pine/staff.csv").filter(line => not line.starts_with("John.Smith@"))
-    write_file("pine/staff.csv", staff.join("\n"))
-    joined = lines_of("harbor/staff.csv") + ["js@harbor.example,John,,Smith,,"]
-    write_file("harbor/staff.csv", joined.join("\n"))
-    second_run = "harbor pine --policy policy.json --out maps2 --previous maps/addresses.csv"
-    expect run_command("{second_run} --skip-unknown") == CommandResult {
-      stdout: "john.smith@pine.example: john.smith@harborpine.example -> none\n"
-        + "js@harbor.example: none -> john.smith2@harborpine.example\n",
-      stderr: "mailmaps: warning: the list sales@pine.example skips john.smith@pine.example, "
-        + "which is in neither directory\n",
-    }
+    write_file("pine/forwards.csv", "address,targets\npay@pine.example,Dewi@HarborPine.example\n")
+    expect_refusal(example_run, [
+      "the forward pay@pine.example goes to dewi@harborpine.example, "
+        + "which is in neither directory",
+    ])
   })
 }
 
@@ -522,44 +536,57 @@ test "a target that's someone's earlier address stops the run" with scenarios {
   })
 }
 
-test "a person and a list pass over skipped addresses, and the sheet says why" with scenarios {
-  with_empty_disk(() => {
-    write_policy("a.example")
-    write_company(
-      "a",
-      "ann@a.example,Ann,,Lee,,",
-      "sales@a.example,,ann@a.example bo.ng@a.example",
-      "tips@a.example,ann@a.example Press@a.example",
-    )
-    write_company("b", "bng@b.example,Bo,,Ng,,", "press@b.example,,bng@b.example")
-    write_last_sheet([])
-    expect changes_printed("{later_run} --skip-unknown") == [
-      "ann@a.example: none -> ann.lee@a.example",
-      "bng@b.example: none -> bo.ng2@a.example",
-      "press@b.example: none -> press-birch@a.example",
-      "sales@a.example: none -> sales@a.example",
-    ]
-    expect lines_of("maps/addresses.csv").filter(line => line.contains("bo.ng@")) == [
-      `"bng@b.example","bo.ng2@a.example","person","Bo Ng","Birch",`
-        + `"bo.ng@a.example is a skipped address that a list or forward still names"`,
-    ]
+test "the option doesn't skip a malformed member, or one in just the new domain" with scenarios {
+  (member, message) = each(
+    ("bo.a.example", `a/lists.csv: line 2: "bo.a.example" isn't a mail address`),
+    (
+      "zed@n.example",
+      "the list sales@a.example goes to zed@n.example, which is in neither directory",
+    ),
+  )
+  with_ann_and_cy("sales@a.example,,ann@a.example {member}", scene: () => {
+    expect_refusal(skipping_run, [message])
   })
 }
 
-test "a merger can't be named as a skipped address is" with scenarios {
-  with_empty_disk(() => {
-    merger = `"mergers": {"team": ["sales@a.example", "sales@b.example"]}`
-    write_policy("a.example", "{full_names}, {merger}")
-    write_company("a", "ann@a.example,Ann,,Lee,,", "sales@a.example,,ann@a.example team@a.example")
-    write_company("b", "bng@b.example,Bo,,Ng,,", "sales@b.example,,bng@b.example")
+test "the option doesn't skip a merger's missing list" with scenarios {
+  with_ann_and_cy("sales@a.example,,ann@a.example bo@a.example", scene: () => {
+    merger = `"mergers": {"sales": ["sales@a.example", "sales@b.example"]}`
+    write_policy("n.example", "{full_names}, {merger}")
     expect_refusal(skipping_run, [
-      "a merger needs another name: "
-        + "team@a.example is a skipped address that a list or forward still names",
+      "the merger sales@n.example names sales@b.example, which isn't a list",
     ])
   })
 }
 
-// The next are about replaced mailboxes.
+// Other warnings.
+
+test "a forward that reaches nobody gets a warning, and no line" with scenarios {
+  with_example(() => {
+    write_file("pine/forwards.csv", "address,targets\nx@pine.example,x@pine.example\n")
+    expect run_command(example_run) == CommandResult {
+      stderr: "mailmaps: warning: the forward x@pine.example reaches nobody, "
+        + "so its mail will be refused\n",
+    }
+
+    expect not lines_of("maps/postfix/virtual").any(line => line.contains("x@pine.example"))
+  })
+}
+
+test "with no forwards for them, postmaster and abuse each get a warning" with scenarios {
+  with_example(() => {
+    write_file("harbor/forwards.csv", "address,targets\nceo@harbor.example,x@out\n")
+    write_file("pine/forwards.csv", "address,targets\n")
+    advice = "reaches nobody, so its mail will be refused: add a forward from it to someone"
+    expect run_command(example_run) == CommandResult {
+      stderr: "mailmaps: warning: postmaster@harborpine.example {advice}\n"
+        + "mailmaps: warning: abuse@harborpine.example {advice}\n",
+    }
+
+    expect lines_of("maps/postfix/virtual").has("ceo@harbor.example\tx@out")
+  })
+}
+
 test "a replaced mailbox gets a warning, which the next run doesn't repeat" with scenarios {
   with_empty_disk(() => {
     write_policy("n.example")
@@ -580,54 +607,37 @@ test "a replaced mailbox gets a warning, which the next run doesn't repeat" with
   })
 }
 
-// The rest are about spelling.
-test "a company's name may have a no-break space" with scenarios {
-  with_empty_disk(() => {
-    write_policy("n.example", second_company: "Birch\u{a0}Labs")
-    write_company("a", "ann@a.example,Ann,,Lee,,", "all@a.example,,ann@a.example")
-    write_company("b", "bng@b.example,Bo,,Ng,,", "all@b.example,,bng@b.example")
-    write_last_sheet([])
-    expect changes_printed(later_run) == [
-      "all@a.example: none -> all@n.example",
-      "all@b.example: none -> all-birchlabs@n.example",
-      "ann@a.example: none -> ann.lee@n.example",
-      "bng@b.example: none -> bo.ng@n.example",
-    ]
+// Saving the results.
+
+test "a folder that has files in it is left alone" with scenarios {
+  with_example(() => {
+    before = lines_of("pine/staff.csv")
+    expect run_command("harbor pine --policy policy.json --out pine").exit_code == 3
+    expect lines_of("pine/staff.csv") == before
+    expect read_file("pine/postfix/virtual") is none
   })
 }
 
-test "a substitution doesn't match a letter that has a further accent" with scenarios {
-  with_empty_disk(() => {
-    substitutions = `"\u1ecd": "or", "\u1ecd\u0300": "aw", "र": "r", "\u093e": "a", "म": "m"`
-    write_policy("n.example", "{full_names}, \"substitutions\": \{{substitutions}}")
-    staff = [
-      "ba@a.example,B\u{1ecd}\u{301}la,,Ade,,",
-      "bo@a.example,B\u{1ed9}la,,Oke,,",
-      "bu@a.example,Bo\u{323}la,,Uba,,",
-      "by@a.example,B\u{1ecd}\u{300}la,,Yar,,",
-    ]
-    write_company("a", staff.join("\n"))
-    write_company("b", "rk@b.example,राम,,Kumar,,")
+test "no change is printed unless the results were saved" with scenarios {
+  with_example(() => {
     write_last_sheet([])
-    expect changes_printed(later_run) == [
-      "ba@a.example: none -> bola.ade@n.example",
-      "bo@a.example: none -> bola.oke@n.example",
-      "bu@a.example: none -> borla.uba@n.example",
-      "by@a.example: none -> bawla.yar@n.example",
-      "rk@b.example: none -> ram.kumar@n.example",
-    ]
+    outcome = run_command("harbor pine --policy policy.json --out pine --previous last.csv")
+    expect (outcome.exit_code, outcome.stdout) == (3, "")
+    expect changes_printed("{example_run} --previous last.csv").size == 12
   })
 }
 
-test "a letter that can't be spelled is shown with all its accents" with scenarios {
-  with_empty_disk(() => {
-    write_policy("n.example", full_names + `, "substitutions": {"ɔ": "o"}`)
-    letter = "ɔ\u{303}\u{301}"
-    write_company("a", "k@a.example,K{letter}fi,,Ade,,")
-    write_company("b")
-    write_last_sheet([])
-    expect_refusal(later_run, [
-      "the policy needs a substitution for \"{letter}\", to spell \"K{letter}fi\"",
-    ])
+test "no skip is reported unless the results were saved" with scenarios {
+  with_ann_and_cy("sales@a.example,,ann@a.example bo@a.example", scene: () => {
+    outcome = run_command("a b --policy policy.json --out b --skip-unknown")
+    expect outcome.exit_code == 3 and not outcome.stderr.contains("skips")
   })
+}
+
+test "two runs into one folder act as if one ran after the other" with scenarios {
+  with_example(() => check_concurrent(example_run, example_run, busy: ["busy"]))
+}
+
+test "whatever fails, the output is whole or absent" with scenarios {
+  with_example(() => check_all_or_nothing(example_run))
 }
