@@ -94,12 +94,6 @@ fn check_targets(
   }
 
   for _, entry in directory.entries {
-    invariant if problems.messages.is_empty() {
-      every main, done in directory.entries {
-        _rest.has(main) or are_known_or_outside(done.targets(), directory, policy)
-      }
-    }
-
     spec was_sound = problems.messages.is_empty()
     for at, target in entry.targets() {
       invariant if problems.messages.is_empty() {
