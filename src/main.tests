@@ -6,8 +6,11 @@ import server/scenarios {
 
 const example: [(Str, [u8])] = embed "../example/"
 const example_run = "harbor pine --policy policy.json --out maps"
+const plain_run = "a b --policy policy.json --out maps"
 const later_run = "a b --policy policy.json --out maps --previous last.csv"
 const skipping_run = "a b --policy policy.json --out maps --skip-unknown"
+
+const one_pattern = `"person_patterns": ["{given}.{family}"]`
 const full_names = `"person_patterns": ["{given}.{family}", "{given}.{family}{n}"]`
 
 const announced_reason = "which is in neither directory: "
@@ -192,7 +195,74 @@ test "an escape character in a middle name that no pattern uses stops the run" w
   })
 }
 
+// Collisions.
+
+test "namesakes are served by their start dates, and then their old addresses" with scenarios {
+  with_empty_disk(() => {
+    patterns = `["{given}.{family}", "{given}.{m}.{family}", "{given}.{family}{n}"]`
+    write_policy("n.example", `"person_patterns": ` + patterns)
+    staff = [
+      "a@a.example,Ann,,Lee,,",
+      "b@a.example,Ann,May,Lee,2020-01-01,",
+      "d@a.example,ANN,,LEE,2019-12-31,",
+    ]
+    write_company("a", staff.join("\n"))
+    write_company("b", "c@b.example,Ann,,Lée,2019-12-31,")
+    write_last_sheet([])
+    expect changes_printed(later_run) == [
+      "a@a.example: none -> ann.lee3@n.example",
+      "b@a.example: none -> ann.m.lee@n.example",
+      "c@b.example: none -> ann.lee@n.example",
+      "d@a.example: none -> ann.lee2@n.example",
+    ]
+  })
+}
+
+test "first choices come before fallbacks, and people before lists" with scenarios {
+  with_empty_disk(() => {
+    patterns = `["{g}{family}", "{g}{m}{family}", "{g}{family}{n}"]`
+    write_policy("n.example", `"person_patterns": ` + patterns)
+    staff = "al@a.example,Al,,Lee,2001-01-01,\nann@a.example,Ann,Bo,Lee,2002-01-01,"
+    write_company("a", staff, "alee@a.example,,al@a.example")
+    write_company("b", "ab@b.example,Amy,,Blee,2025-01-01,\nbuse@b.example,Ali,,Buse,,")
+    write_last_sheet([])
+    expect changes_printed(later_run) == [
+      "ab@b.example: none -> ablee@n.example",
+      "al@a.example: none -> alee@n.example",
+      "alee@a.example: none -> alee-ash@n.example",
+      "ann@a.example: none -> alee2@n.example",
+      "buse@b.example: none -> abuse2@n.example",
+    ]
+  })
+}
+
+test "a namesake who has no other pattern to try stops the run" with scenarios {
+  with_empty_disk(() => {
+    write_policy("n.example", one_pattern)
+    write_company("a", "ann@a.example,Ann,,Lee,2020-01-01,")
+    write_company("b", "al@b.example,Ann,,Lee,2001-01-01,")
+    expect_refusal(plain_run, ["no pattern gives Ann Lee <ann@a.example> a free address"])
+  })
+}
+
 // Spelling.
+
+test "people's and lists' names are spelled, but only the parts that a pattern uses"
+    with scenarios {
+  with_empty_disk(() => {
+    write_policy("n.example", one_pattern + `, "substitutions": {"ü": "ue", "ün": "un", "ß": "ss"}`)
+    staff = "jw@a.example,JÜRGEN,李,Weiß,,\nso@a.example,Siobhán,,O’Brien–St. John,,"
+    write_company("a", staff, "r&d@a.example,,jw@a.example")
+    write_company("b", "gm@b.example,Günter,,Ek,,")
+    write_last_sheet([])
+    expect changes_printed(later_run) == [
+      "gm@b.example: none -> gunter.ek@n.example",
+      "jw@a.example: none -> juergen.weiss@n.example",
+      "r&d@a.example: none -> rd@n.example",
+      "so@a.example: none -> siobhan.obrien-st.john@n.example",
+    ]
+  })
+}
 
 test "a company's name may have a no-break space" with scenarios {
   with_empty_disk(() => {
@@ -338,6 +408,20 @@ test "in a kept domain, a leaver's old address is retired, but a merger's isn't"
   })
 }
 
+test "an address that's changed by hand is kept, and an earlier row holds the former"
+    with scenarios {
+  with_empty_disk(() => {
+    write_policy("n.example")
+    write_company("a", "ann@a.example,Ann,,Lee,2020-01-01,")
+    write_company("b", "al@b.example,Ann,,Lee,2001-01-01,")
+    edited = "Kind;New Address;Old Address;note\r\n"
+      + "Person;Annie@N.example;ann@a.example;her wish\r\n"
+      + "earlier;ann.lee@n.example;ann@a.example;\r\n"
+    write_file("last.csv", edited)
+    expect changes_printed(later_run) == ["al@b.example: none -> ann.lee2@n.example"]
+  })
+}
+
 test "a slash in a kept address doesn't name another folder" with scenarios {
   (local, name) = each(("john.smith/", "john.smith%2F"), ("/./x", "%2F.%2Fx"))
   with_example(() => {
@@ -398,7 +482,7 @@ test "someone's earlier address can't become a forward" with scenarios {
 
 test "a list skips a member who has left, but only with the option" with scenarios {
   with_ann_and_cy("sales@a.example,,ann@a.example bo@a.example", scene: () => {
-    expect_refusal("a b --policy policy.json --out maps", [
+    expect_refusal(plain_run, [
       "the list sales@a.example goes to bo@a.example, which is in neither directory",
     ])
 
@@ -555,6 +639,18 @@ test "the option doesn't skip a merger's missing list" with scenarios {
     write_policy("n.example", "{full_names}, {merger}")
     expect_refusal(skipping_run, [
       "the merger sales@n.example names sales@b.example, which isn't a list",
+    ])
+  })
+}
+
+test "a list can't be in a second merger by its alias" with scenarios {
+  with_empty_disk(() => {
+    mergers = `"mergers": {"sales": ["sales@a.example"], "deals": ["deals@a.example"]}`
+    write_policy("n.example", "{one_pattern}, {mergers}")
+    write_company("a", "ann@a.example,Ann,,Lee,,", "sales@a.example,deals@a.example,ann@a.example")
+    write_company("b")
+    expect_refusal(plain_run, [
+      "the list sales@a.example is in two mergers: deals@n.example and sales@n.example",
     ])
   })
 }
